@@ -1,0 +1,24 @@
+# Notes
+
+## Open questions
+SPEC.md leaves these open. Each has the answer that the program uses today.
+
+- **Is a name that the roster doesn't list a reviewer?** No. It counts as nobody and the report
+  names it, since a false alarm does less harm than a hidden gap.
+- **Which dialect is the ownership file in?** GitHub's CODEOWNERS, where the last matching rule
+  decides. GitLab's sections, which let several rules decide at once, aren't understood.
+- **What is an area that depends on one person?** The highest folder in which every file has that
+  person as its only active reviewer, or else a single file. It's rolled up just as a gap is.
+- **Which findings fail a run?** Only unowned files. The others are advice.
+
+## Rules that must always hold
+1. The last rule that matches a file alone decides its owners, even if that rule names nobody.
+2. Only active people review. A team with no active members, however deeply nested, is nobody, and
+   an active member is never overlooked, however deeply nested.
+3. Every unowned file is counted exactly once, under the highest folder that is wholly unowned, or
+   else by itself.
+4. A folder is never called unowned if somebody answers for a file in it.
+5. A file depends on one person exactly when it has one active reviewer, however many teams lead
+   to them.
+6. A rule is listed as dead exactly when it decides no file, so deleting it changes no file's owners.
+7. Input that can't be read or understood stops the run. It never gives a report with parts missing.
