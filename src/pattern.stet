@@ -1,0 +1,111 @@
+// The path patterns of an ownership file, as GitHub's CODEOWNERS has them.
+import glob
+
+part proofs/pattern
+
+// A pattern is a list of steps, which have to use up all of a file's path between them.
+pub type Step =
+  | exact(Text)     // one name
+  | wildcard(Text)  // one name, by a pattern with `*`, `?` or `\` in it
+  | any_names       // any number of names, or none
+
+pub type Pattern { pub readonly steps: List<Step> }
+
+pub table Problem | message: Str {
+  negated         | "a pattern can't begin with ! (to leave files unowned, name no owners)"
+  empty_name      | "a pattern can't have two slashes in a row"
+  dangling_slash  | "a backslash has nothing to escape (write / between folders)"
+}
+
+pub fn parse(text: Str) -> Pattern {
+  if text.starts_with("!") { fail Problem.negated }
+  if text.contains("//") { fail Problem.empty_name }
+
+  // Only a slash before its end ties a pattern to the top of the tree.
+  var steps = List<Step>()
+  if text != "/" and not text.trim_suffix("/").has('/') { steps.push(:any_names) }
+
+  names = text.split('/').filter(name => not name.is_empty())
+  for name in names { steps.push(parse_step(name)) }
+
+  if text.ends_with("/") or names.last() == "**" {
+    // This covers what's inside a folder, and not a file of the same name.
+    steps.push(:wildcard("*"))
+    steps.push(:any_names)
+  } else if names.last() != "*" {
+    // This covers a file or all that's in a folder. But `docs/*` stops short of subfolders.
+    steps.push(:any_names)
+  }
+
+  Pattern { steps }
+}
+
+const special = ascii_set(`*?\`)
+
+fn parse_step(name: Str) -> Step {
+  if name.replace(`\\`, "").ends_with(`\`) { fail Problem.dangling_slash }
+  if name == "**" { return :any_names }
+
+  if name.find_in(special) is none { :exact(name) } else { :wildcard(name) }
+}
+
+fn Step.accepts(self, name: Str) -> Bool {
+  match self {
+    :exact(wanted) => name == wanted
+    :wildcard(wanted) => glob.matches_wildcard(wanted, name)
+    :any_names => true
+  }
+}
+
+// What it means for steps to match a path.
+pub spec fn spells(steps: [Step], names: [Text]) -> Bool {
+  decreases steps.size + names.size
+
+  if steps.size == 0 { return names.size == 0 }
+  if steps[0] is :any_names {
+    return spells(steps[1..], names) or names.size > 0 and spells(steps, names[1..])
+  }
+
+  names.size > 0 and steps[0].accepts(names[0]) and spells(steps[1..], names[1..])
+}
+
+// After a mismatch, only the latest `:any_names` takes one more name. An earlier one never needs
+// to, so the time is at worst the number of steps times the number of names.
+pub fn Pattern.matches(self, names: [Text]) -> Bool {
+  claim result == spells(@steps, names)
+
+  var step = 0, name = 0
+  var gap: Int? = none, gap_end = 0  // the latest `:any_names`, and the first name that it leaves
+  loop {
+    invariant 0 <= step <= @steps.size and 0 <= gap_end <= name <= names.size
+    invariant if gap is some(at) {
+      0 <= at < step
+        and @steps[at] is :any_names
+        and spells(@steps, names)
+          == (spells(@steps[step..], names[name..])
+            or gap_end < names.size and spells(@steps[at..], names[gap_end + 1..]))
+    } else {
+      spells(@steps, names) == spells(@steps[step..], names[name..])
+    }
+
+    invariant if spells(@steps, names) { spells_an_ending(@steps[step..], names[name..]) }
+
+    if step < @steps.size and @steps[step] is :any_names {
+      proof gap_takes_any_start(@steps[step..], names[name..])
+      if step == @steps.size - 1 { return true }
+      (gap, gap_end) = (step, name)
+      step += 1
+    } else if name == names.size {
+      return step == @steps.size
+    } else if step < @steps.size and @steps[step].accepts(names[name]) {
+      proof ending_survives_a_step(@steps[step..], names[name..])
+      step += 1
+      name += 1
+    } else {
+      gap_step = gap else return false
+      gap_end += 1
+      proof gap_takes_any_start(@steps[gap_step..], names[gap_end..])
+      (step, name) = (gap_step + 1, gap_end)
+    }
+  }
+}
