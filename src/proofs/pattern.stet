@@ -25,3 +25,12 @@ proof fn ending_survives_a_step(steps: [Step], names: [Text]) {
 
   if names.size > 1 { ending_survives_a_step(steps, names[1..]) }
 }
+
+pub proof fn exact_name_is_in_path(steps: [Step], names: [Text], name: Text) {
+  claim if spells(steps, names) and steps.has(:exact(name)) { names.has(name) }
+  decreases steps.size + names.size
+
+  if steps.size > 0 { exact_name_is_in_path(steps[1..], names, name) }
+  if names.size > 0 { exact_name_is_in_path(steps, names[1..], name) }
+  if steps.size > 0 and names.size > 0 { exact_name_is_in_path(steps[1..], names[1..], name) }
+}
