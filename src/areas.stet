@@ -1,0 +1,159 @@
+// Rolls files up into the highest folders in which all of the files stand alike.
+import ./syntax { Name }
+import ./tree { Names }
+
+// How many active people answer for a file: none, just one, or more.
+pub type Standing = unowned | one_person(Name) | several_people
+
+// The top of the tree is the folder that has no names.
+pub data Area { path: Names, is_folder: Bool, standing: Standing }
+
+pub spec fn is_inside(file: Names, folder: [Text]) -> Bool {
+  folder.size < file.size and file[..folder.size] == folder
+}
+
+pub spec fn is_wholly(
+  standing: Standing,
+  folder: [Text],
+  files: [Names],
+  standings: [Standing],
+) -> Bool {
+  every file in 0..files.size {
+    if is_inside(files[file], folder) { standings.get(file) == standing }
+  }
+}
+
+// Whether the area is the file's highest folder that wholly stands as it does, or else the file.
+pub spec fn is_home(area: Area, file: Int, files: [Names], standings: [Standing]) -> Bool {
+  0 <= file < files.size
+    and standings.get(file) == area.standing
+    and if area.is_folder {
+      is_inside(files[file], area.path) and is_wholly(area.standing, area.path, files, standings)
+    } else {
+      files[file] == area.path
+    }
+    and every depth in 0..area.path.size {
+      not is_wholly(area.standing, area.path[..depth], files, standings)
+    }
+}
+
+// Gives the files of each area, in the order of `files`.
+pub fn roll_up(files: [Names], standings: [Standing]) -> Map<Area, List<Int>> {
+  proved require files.size == standings.size
+
+  // Every file is listed under its home, and only there.
+  claim every file in 0..files.size {
+    any _, listed in result { listed.has(file) }
+  }
+
+  claim every area, listed in result {
+    listed.size > 0 and every file in listed { is_home(area, file, files, standings) }
+  }
+
+  // The counts add up, so no file is listed twice.
+  claim result.values().sum(listed => listed.size) == files.size
+
+  // No folder is called unowned while somebody answers for a file in it.
+  claim every area, _ in result {
+    if area.is_folder and area.standing is :unowned {
+      every file in 0..files.size {
+        if is_inside(files[file], area.path) { standings[file] is :unowned }
+      }
+    }
+  }
+
+  folders = survey_folders(files, standings)
+  var areas = Map<Area, List<Int>>()
+  for file in 0..files.size {
+    invariant every done in 0..file {
+      any _, listed in areas { listed.has(done) }
+    }
+
+    invariant every area, listed in areas {
+      listed.size > 0 and every each in listed { is_home(area, each, files, standings) }
+    }
+
+    invariant areas.values().sum(listed => listed.size) == file
+
+    areas.get_or_insert(home(file, files, standings, folders), []).push(file)
+  }
+
+  areas
+}
+
+// A folder is mixed if any of its files stands differently from the first.
+type Folder { first_file: Int, is_mixed: Bool }
+
+spec fn is_surveyed(
+  folders: Map<Names, Folder>,
+  path: [Text],
+  file: Int,
+  standings: [Standing],
+) -> Bool {
+  folders.get(path) is some(folder)
+    and (folder.is_mixed or standings.get(folder.first_file) == standings.get(file))
+}
+
+spec fn is_survey(
+  folders: Map<Names, Folder>,
+  files: [Names],
+  standings: [Standing],
+  count: Int,
+) -> Bool {
+  (every path, folder in folders {
+    0 <= folder.first_file < min(files.size, standings.size)
+      and is_inside(files[folder.first_file], path)
+      and if folder.is_mixed {
+        not is_wholly(standings[folder.first_file], path, files, standings)
+      }
+  })
+    and every file in 0..min(count, files.size) {
+      every depth in 0..files[file].size {
+        is_surveyed(folders, files[file][..depth], file, standings)
+      }
+    }
+}
+
+fn survey_folders(files: [Names], standings: [Standing]) -> Map<Names, Folder> {
+  proved require files.size == standings.size
+  claim is_survey(result, files, standings, files.size)
+
+  var folders = Map<Names, Folder>()
+  for file, names in files {
+    invariant is_survey(folders, files, standings, file)
+
+    for depth in 0..names.size {
+      invariant is_survey(folders, files, standings, file)
+      invariant every above in 0..depth { is_surveyed(folders, names[..above], file, standings) }
+
+      edit folder =
+        folders.get_or_insert(names[..depth], Folder { first_file: file, is_mixed: false })
+      if standings[folder.first_file] != standings[file] { folder.is_mixed = true }
+    }
+  }
+
+  folders
+}
+
+fn home(file: Int, files: [Names], standings: [Standing], folders: Map<Names, Folder>) -> Area {
+  proved require 0 <= file < files.size == standings.size
+  proved require is_survey(folders, files, standings, files.size)
+  claim is_home(result, file, files, standings)
+
+  names = files[file]
+  standing = standings[file]
+  for depth in 0..names.size {
+    invariant every above in 0..depth { not is_wholly(standing, names[..above], files, standings) }
+
+    if not folders[names[..depth]].is_mixed {
+      return Area { path: names[..depth], is_folder: true, standing }
+    }
+  }
+
+  Area { path: names, is_folder: false, standing }
+}
+
+// The path as an ownership file would spell it, such as /docs/ or /docs/a.md.
+pub fn Area.text(self) -> Text {
+  "/" + @path.join("/") + if @is_folder and not @path.is_empty() { "/" } else { "" }
+}

@@ -1,0 +1,38 @@
+// Each area that has the wanted standing, with its number of files.
+fn areas_of(wanted: Standing, files: [(Str, Standing)]) -> Text {
+  roll_up(files.map(file => tree.split_path(file.0)), files.map(file => file.1))
+    .filter_map((area, listed) => if area.standing == wanted {
+      "{area.text()}={listed.size}"
+    } else {
+      none
+    })
+    .join(" ")
+}
+
+test "a gap goes under the highest folder that is wholly unowned, or else by itself" {
+  expect areas_of(:unowned, [
+    ("a/b/c/1", :unowned),
+    ("a/b/d/2", :unowned),
+    ("a/e/3", :unowned),
+    ("a/e/f/4", :several_people),
+    ("g/h/5", :unowned),
+    ("6", :unowned),
+  ]) == "/a/b/=2 /a/e/3=1 /g/=1 /6=1"
+}
+
+test "a tree that is wholly unowned is one gap" {
+  expect areas_of(:unowned, [("a/1", :unowned), ("2", :unowned)]) == "/=2"
+}
+
+test "a folder isn't confused with one whose name begins the same, and order doesn't matter" {
+  expect areas_of(:unowned, [("a/1", :unowned), ("ab/2", :several_people), ("a/3", :unowned)])
+    == "/a/=2"
+}
+
+test "a folder depends on one person only if it's the same person throughout" {
+  ana = Standing.one_person("@ana")
+  expect areas_of(ana, [("a/1", ana), ("a/2", ana), ("b/3", ana), ("b/4", :one_person("@bo"))])
+    == "/a/=2 /b/3=1"
+}
+
+expect areas_of(:unowned, []) == ""
