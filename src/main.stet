@@ -2,11 +2,19 @@
 import cli
 import io
 import system
+import ./audit { Audit, Inputs }
+import ./report
+import ./roster
+import ./rules
+import ./syntax { Mistake }
 import ./tree { Tree }
 
 // Shows the files of a source tree that have no active reviewer.
+// Exits with 0 if every file has one, with 1 if some don't, and with 2 if it can't tell.
 data Options {
   folder: cli.File,  // the top of the source tree
+  rules: cli.File,   // the ownership file, in the syntax of GitHub's CODEOWNERS
+  roster: cli.File,  // lines of "active NAME...", "departed NAME..." and "team NAME MEMBER..."
 }
 
 Options is cli.Cli { folder as "FOLDER" }
@@ -14,6 +22,7 @@ Options is cli.Cli { folder as "FOLDER" }
 // Why there's no report.
 type Failure { message: Text }
 
+const exit_unowned: u8 = 1
 const exit_failed: u8 = 2
 
 // A link counts as a file, as it does in git, and isn't followed.
@@ -30,14 +39,31 @@ fn walk_tree(folder: Path) -> Tree {
   }))
 }
 
-fn run(options: Options) -> u8 {
-  source = walk_tree(options.folder.path())
+fn parse_file<T: Owned>(file: cli.File, parse: fn(Str) -> T fails Mistake) -> T {
+  text = io.read_text(file.path())
+  parse(text) catch mistake {
+    fail Failure { message: "{file.text()}:{mistake.line}: {mistake.message}" }
+  }
+}
+
+fn read_inputs(options: Options) -> Inputs {
+  inputs = Inputs {
+    rules: parse_file(options.rules, rules.parse),
+    roster: parse_file(options.roster, roster.parse),
+    files: walk_tree(options.folder.path()).files,
+  }
 
   // An empty tree would pass, and it's far likelier to be a mistake than a project.
-  if source.files.is_empty() { fail Failure { message: "there are no files to check" } }
+  if inputs.files.is_empty() { fail Failure { message: "there are no files to check" } }
 
-  io.write_stdout("{source.files.size.with_noun("file")}\n")
-  0
+  inputs
+}
+
+fn run(options: Options) -> u8 {
+  inputs = read_inputs(options)
+  found = Audit(inputs)
+  io.write_stdout(report.findings(inputs, found))
+  if found.unowned_count() > 0 { exit_unowned } else { 0 }
 }
 
 fn main() -> u8 {

@@ -2,12 +2,32 @@
 import file_details
 import server/scenarios { CommandResult, run_command, write_file }
 
-// Runs `scene` on a machine whose folder "repo" holds these files.
-fn with_repo(paths: [Str], scene: fn()) {
+const sample_roster = """
+  active @ana @cy
+  departed @bo
+  team @web @ana @bo
+  team @all @web @cy
+  team @old @older
+  team @older @bo
+  """
+
+const inputs = "--rules owners --roster roster"
+
+// Runs `scene` on a machine that has the rules, the sample roster, and the files in "repo".
+fn with_repo(paths: [Str], rules_text: Str, scene: fn()) {
   scenarios.run(main, autostart: false, () => {
     for path in paths { write_file("repo/{path}", "") }
+    write_file("owners", rules_text)
+    write_file("roster", sample_roster)
     scene()
   })
+}
+
+// The part of the report that begins with `title`.
+fn section(title: Str) -> Text {
+  report_text = run_command("repo {inputs}").stdout
+  copy (report_text.split_text("\n\n").first_where(part => part.starts_with(title))
+    else "").trim_end()
 }
 
 fn failure(message: Str) -> CommandResult {
@@ -15,16 +35,58 @@ fn failure(message: Str) -> CommandResult {
 }
 
 test "every file counts, apart from git's own" with scenarios {
-  with_repo(["a", ".hidden", "src/b", ".git/config", "src/.git"], () => {
-    expect run_command("repo") == CommandResult { stdout: "3 files\n" }
+  with_repo(["a", ".hidden", "src/b", ".git/config", "src/.git"], "", () => {
+    expect section("Unowned") == "Unowned: 3 of 3 files\n  /  3 files  no rule matches"
+  })
+}
+
+test "each gap says why nobody answers for it" with scenarios {
+  paths = ["NOTICE", "old/a", "old/b/c", "old/d", "src/a", "src/gen/b"]
+  with_repo(paths, "/src/ @all\n/old/b/ @old @dee\n/old/a @bo\ngen/", () => {
+    expect section("Unowned") == """
+      Unowned: 5 of 6 files
+        /NOTICE     1 file  no rule matches
+        /old/      3 files  no rule matches
+                            line 2: @old (no active members), @dee (not in the roster)
+                            line 3: @bo (departed)
+        /src/gen/   1 file  line 4 names no owners
+      """
+  })
+}
+
+test "only an unowned file makes the exit code 1" with scenarios {
+  with_repo(["a", "b"], "a @bo\n* @ana\n/gone @bo", () => {
+    expect run_command("repo {inputs}").exit_code == 0
+    expect section("Unowned") == "Unowned: none"
+    write_file("owners", "* @ana\na @bo")
+    expect run_command("repo {inputs}").exit_code == 1
+  })
+}
+
+test "a file's name can't forge a line of the report" with scenarios {
+  with_repo(["a", "b\n\u{1b}c"], "a @all", () => {
+    expect section("Unowned")
+      == "Unowned: 1 of 2 files\n  /b\u{fffd}\u{fffd}c  1 file  no rule matches"
   })
 }
 
 test "a tree that's missing, empty or partly unreadable gives no report" with scenarios {
-  with_repo(["a", "secret/b", "empty/.git"], () => {
-    expect run_command("nowhere") == failure(`"nowhere": no such file or folder`)
-    expect run_command("repo/empty") == failure("there are no files to check")
+  with_repo(["a", "secret/b", "empty/.git"], "* @all", () => {
+    expect run_command("nowhere {inputs}") == failure(`"nowhere": no such file or folder`)
+    expect run_command("repo/empty {inputs}") == failure("there are no files to check")
     file_details.chmod("repo/secret", 0)
-    expect run_command("repo") == failure(`"repo/secret": access is denied`)
+    expect run_command("repo {inputs}") == failure(`"repo/secret": access is denied`)
+  })
+}
+
+test "a mistake in the rules or the roster is reported with its line" with scenarios {
+  with_repo(["a"], "* @all\na//b @ana", () => {
+    expect run_command("repo {inputs}")
+      == failure("owners:2: a pattern can't have two slashes in a row")
+    write_file("owners", "* @all")
+    write_file("roster", "\n\nleft @bo")
+    expect run_command("repo {inputs}")
+      == failure("roster:3: a line has to begin with active, departed or team")
+    expect run_command("repo --rules owners --roster x") == failure(`"x": no such file or folder`)
   })
 }

@@ -1,0 +1,67 @@
+// Applies the rules and the roster to a tree. The report only puts what's found here into words.
+import ./areas { Area, Standing, is_home }
+import ./name_index { NameIndex }
+import ./ownership { are_winners }
+import ./roster { Roster }
+import ./rules { Rule }
+import ./syntax { Name }
+import ./tree { Names }
+
+pub data Inputs { files: List<Names>, rules: List<Rule>, roster: Roster }
+
+// `winners` and `standings` have an item for each file.
+pub data Audit { winners: List<Int?>, standings: List<Standing>, areas: Map<Area, List<Int>> }
+
+spec fn is_standing(standing: Standing, roster: Roster, owners: [Name]) -> Bool {
+  match standing {
+    :unowned => every name: Name { not roster.is_reviewer(owners, name) }
+    :one_person(person) => every name: Name { roster.is_reviewer(owners, name) == (name == person) }
+    :several_people => any one: Name {
+      any other: Name {
+        one != other and roster.is_reviewer(owners, one) and roster.is_reviewer(owners, other)
+      }
+    }
+  }
+}
+
+fn standing_of(roster: Roster, owners: [Name]) -> Standing {
+  claim is_standing(result, roster, owners)
+
+  match roster.reviewers(owners).keys() {
+    [] => :unowned
+    [person] => :one_person(person)
+    else => :several_people
+  }
+}
+
+pub fn Audit.new(inputs: Inputs) -> Audit {
+  // The last rule to match a file alone decides how it stands.
+  claim are_winners(result.winners, inputs.rules, inputs.files)
+  claim result.standings.size == inputs.files.size
+  claim every file, standing in result.standings {
+    if result.winners[file] is some(rule) {
+      is_standing(standing, inputs.roster, inputs.rules[rule].owners)
+    } else {
+      standing is :unowned
+    }
+  }
+
+  // Each file is counted exactly once, in its home.
+  claim every file in 0..inputs.files.size {
+    any _, listed in result.areas { listed.has(file) }
+  }
+
+  claim result.areas.values().sum(listed => listed.size) == inputs.files.size
+  claim every area, listed in result.areas {
+    listed.size > 0 and every file in listed { is_home(area, file, inputs.files, result.standings) }
+  }
+
+  index = NameIndex(inputs.rules, inputs.files)
+  winners = ownership.find_winners(inputs.rules, inputs.files, index)
+  by_rule = inputs.rules.map(rule => standing_of(inputs.roster, rule.owners))
+  standings =
+    winners.map(winner => if winner is some(rule) { by_rule[rule] } else { Standing.unowned })
+  Audit { winners, standings, areas: areas.roll_up(inputs.files, standings) }
+}
+
+pub fn Audit.unowned_count(self) -> Int { @standings.count(standing => standing is :unowned) }
