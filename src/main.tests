@@ -54,6 +54,18 @@ test "each gap says why nobody answers for it" with scenarios {
   })
 }
 
+test "areas that depend on one person are listed by person, the busiest first" with scenarios {
+  paths = ["api/a", "docs/a", "docs/b", "src/a", "src/b"]
+  with_repo(paths, "* @all\n/docs/ @cy @bo\n/api/ @web @ana\n/src/b @cy", () => {
+    expect section("Depends") == """
+      Depends on one person: 4 of 5 files
+        /docs/  2 files  @cy
+        /src/b   1 file  @cy
+        /api/    1 file  @ana
+      """
+  })
+}
+
 test "only an unowned file makes the exit code 1" with scenarios {
   with_repo(["a", "b"], "a @bo\n* @ana\n/gone @bo", () => {
     expect run_command("repo {inputs}").exit_code == 0

@@ -7,7 +7,9 @@ import ./syntax { Name }
 
 type Row = List<Text>
 
-pub fn findings(inputs: Inputs, found: Audit) -> Text { gaps(inputs, found) }
+pub fn findings(inputs: Inputs, found: Audit) -> Text {
+  [gaps(inputs, found), lone_reviewers(inputs, found)].join("\n")
+}
 
 fn section(title: Str, total: Str, rows: [Row], alignments: [Align]) -> Text {
   if rows.is_empty() { return "{title}: none\n" }
@@ -55,4 +57,18 @@ fn why_nobody(roster: Roster, owner: Name) -> Str {
     some(:team(_)) => "no active members"
     some(:active) => panic("an unowned file has no active owner")
   }
+}
+
+// The person whose departure would leave the most files unowned comes first.
+fn lone_reviewers(inputs: Inputs, found: Audit) -> Text {
+  var loads = Map<Name, Int>(), held = List<(Name, Text, Int)>()
+  for area, files in found.areas {
+    :one_person(person) = area.standing else continue
+    loads.get_or_insert(person, 0) += files.size
+    held.push((person, area.text(), files.size))
+  }
+
+  held.sort_by(((person, _, _)) => (-loads[person], person[..]))
+  rows: List<Row> = held.map(((person, path, count)) => [path, count.with_noun("file"), person])
+  section("Depends on one person", share(loads.values().sum(), inputs), rows, [:left, :right])
 }
