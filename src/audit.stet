@@ -1,5 +1,6 @@
 // Applies the rules and the roster to a tree. The report only puts what's found here into words.
 import ./areas { Area, Standing, is_home }
+import ./fates { Fate, is_fate }
 import ./name_index { NameIndex }
 import ./ownership { are_winners }
 import ./roster { Roster }
@@ -9,8 +10,13 @@ import ./tree { Names }
 
 pub data Inputs { files: List<Names>, rules: List<Rule>, roster: Roster }
 
-// `winners` and `standings` have an item for each file.
-pub data Audit { winners: List<Int?>, standings: List<Standing>, areas: Map<Area, List<Int>> }
+// `winners` and `standings` have an item for each file, and `fates` has one for each rule.
+pub data Audit {
+  winners: List<Int?>,
+  standings: List<Standing>,
+  areas: Map<Area, List<Int>>,
+  fates: List<Fate>,
+}
 
 spec fn is_standing(standing: Standing, roster: Roster, owners: [Name]) -> Bool {
   match standing {
@@ -56,12 +62,23 @@ pub fn Audit.new(inputs: Inputs) -> Audit {
     listed.size > 0 and every file in listed { is_home(area, file, inputs.files, result.standings) }
   }
 
+  // Every rule is rightly said to win, to match nothing, or to be overridden.
+  claim result.fates.size == inputs.rules.size
+  claim every rule, fate in result.fates {
+    is_fate(fate, rule, inputs.rules, inputs.files, result.winners)
+  }
+
   index = NameIndex(inputs.rules, inputs.files)
   winners = ownership.find_winners(inputs.rules, inputs.files, index)
   by_rule = inputs.rules.map(rule => standing_of(inputs.roster, rule.owners))
   standings =
     winners.map(winner => if winner is some(rule) { by_rule[rule] } else { Standing.unowned })
-  Audit { winners, standings, areas: areas.roll_up(inputs.files, standings) }
+  Audit {
+    areas: areas.roll_up(inputs.files, standings),
+    fates: fates.find_fates(inputs.rules, inputs.files, index, winners),
+    winners,
+    standings,
+  }
 }
 
 pub fn Audit.unowned_count(self) -> Int { @standings.count(standing => standing is :unowned) }

@@ -66,6 +66,22 @@ test "areas that depend on one person are listed by person, the busiest first" w
   })
 }
 
+test "a dead rule either matches nothing or is overridden, by one rule or several" with scenarios {
+  rules_text = "* @all\n/src/ @ana\n/gone/ @ana\n# A comment\n*.h @cy\n*.c @cy\n*.h\n*.go @cy"
+  with_repo(["README", "src/a.c", "src/a.h"], rules_text, () => {
+    expect section("Rules that match nothing") == """
+      Rules that match nothing: 2
+        line 3  /gone/
+        line 8  *.go
+      """
+    expect section("Rules that never win") == """
+      Rules that never win: 2
+        line 2  /src/  overridden by lines 6, 7
+        line 5  *.h    overridden by line 7
+      """
+  })
+}
+
 test "only an unowned file makes the exit code 1" with scenarios {
   with_repo(["a", "b"], "a @bo\n* @ana\n/gone @bo", () => {
     expect run_command("repo {inputs}").exit_code == 0

@@ -8,7 +8,12 @@ import ./syntax { Name }
 type Row = List<Text>
 
 pub fn findings(inputs: Inputs, found: Audit) -> Text {
-  [gaps(inputs, found), lone_reviewers(inputs, found)].join("\n")
+  [
+    gaps(inputs, found),
+    lone_reviewers(inputs, found),
+    unmatched_rules(inputs, found),
+    overridden_rules(inputs, found),
+  ].join("\n")
 }
 
 fn section(title: Str, total: Str, rows: [Row], alignments: [Align]) -> Text {
@@ -71,4 +76,29 @@ fn lone_reviewers(inputs: Inputs, found: Audit) -> Text {
   held.sort_by(((person, _, _)) => (-loads[person], person[..]))
   rows: List<Row> = held.map(((person, path, count)) => [path, count.with_noun("file"), person])
   section("Depends on one person", share(loads.values().sum(), inputs), rows, [:left, :right])
+}
+
+fn unmatched_rules(inputs: Inputs, found: Audit) -> Text {
+  var rows = List<Row>()
+  for at, rule in inputs.rules {
+    if found.fates[at] is :matches_nothing { rows.push(["line {rule.line}", rule.text]) }
+  }
+
+  section("Rules that match nothing", rows.size.with_commas(), rows, [])
+}
+
+fn overridden_rules(inputs: Inputs, found: Audit) -> Text {
+  var rows = List<Row>()
+  for at, rule in inputs.rules {
+    :overridden(by) = found.fates[at] else continue
+    lines = by.map(later => inputs.rules[later].line)
+    rows.push(["line {rule.line}", rule.text, "overridden by {line_list(lines)}"])
+  }
+
+  section("Rules that never win", rows.size.with_commas(), rows, [])
+}
+
+fn line_list(lines: [Int]) -> Text {
+  noun = if lines.size == 1 { "line" } else { "lines" }
+  "{noun} {lines.sorted().map(line => "{line}").join(", ")}"
 }
