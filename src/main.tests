@@ -82,6 +82,17 @@ test "a dead rule either matches nothing or is overridden, by one rule or severa
   })
 }
 
+test "names that the roster doesn't list are shown with where they're used" with scenarios {
+  with_repo(["a"], "* @anna @anna @ana\n/gone @Anna @bo", () => {
+    write_file("roster", "{sample_roster}\nteam @web @anna @aaron")
+    expect section("Names") == """
+      Names not in the roster: 2
+        @aaron  team @web
+        @anna   line 1, line 2, team @web
+      """
+  })
+}
+
 test "only an unowned file makes the exit code 1" with scenarios {
   with_repo(["a", "b"], "a @bo\n* @ana\n/gone @bo", () => {
     expect run_command("repo {inputs}").exit_code == 0

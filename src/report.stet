@@ -13,6 +13,7 @@ pub fn findings(inputs: Inputs, found: Audit) -> Text {
     lone_reviewers(inputs, found),
     unmatched_rules(inputs, found),
     overridden_rules(inputs, found),
+    unknown_names(inputs),
   ].join("\n")
 }
 
@@ -101,4 +102,28 @@ fn overridden_rules(inputs: Inputs, found: Audit) -> Text {
 fn line_list(lines: [Int]) -> Text {
   noun = if lines.size == 1 { "line" } else { "lines" }
   "{noun} {lines.sorted().map(line => "{line}").join(", ")}"
+}
+
+// These count as nobody, so a misspelled name may be what's behind a gap.
+fn unknown_names(inputs: Inputs) -> Text {
+  var uses_of = Map<Name, List<Text>>()
+  for rule in inputs.rules {
+    for owner in Set.of(rule.owners) {
+      if not inputs.roster.entries.has(owner) {
+        uses_of.get_or_insert(owner, []).push("line {rule.line}")
+      }
+    }
+  }
+
+  for team, entry in inputs.roster.entries {
+    :team(members) = entry else continue
+    for member in Set.of(members) {
+      if not inputs.roster.entries.has(member) {
+        uses_of.get_or_insert(member, []).push("team {team}")
+      }
+    }
+  }
+
+  rows: List<Row> = uses_of.keys().sorted().map(name => [name, uses_of[name].join(", ")])
+  section("Names not in the roster", rows.size.with_commas(), rows, [])
 }
