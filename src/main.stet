@@ -15,6 +15,7 @@ data Options {
   folder: cli.File,  // the top of the source tree
   rules: cli.File,   // the ownership file, in the syntax of GitHub's CODEOWNERS
   roster: cli.File,  // lines of "active NAME...", "departed NAME..." and "team NAME MEMBER..."
+  each_file: Bool,   // list every file with its active reviewers, in place of the report
 }
 
 Options is cli.Cli { folder as "FOLDER" }
@@ -62,7 +63,13 @@ fn read_inputs(options: Options) -> Inputs {
 fn run(options: Options) -> u8 {
   inputs = read_inputs(options)
   found = Audit(inputs)
-  io.write_stdout(report.findings(inputs, found))
+  text = if options.each_file {
+    report.each_file(inputs, found)
+  } else {
+    report.findings(inputs, found)
+  }
+
+  io.write_stdout(text)
   if found.unowned_count() > 0 { exit_unowned } else { 0 }
 }
 

@@ -93,6 +93,18 @@ test "names that the roster doesn't list are shown with where they're used" with
   })
 }
 
+test "--each-file shows who really answers for each file" with scenarios {
+  with_repo(["NOTICE", "old/a", "src/a"], "/old/ @old\n/src/ @cy @all", () => {
+    stdout = """
+      /NOTICE  no rule  nobody
+      /old/a   line 1   nobody
+      /src/a   line 2   @ana @cy
+      """
+    expect run_command("repo {inputs} --each-file")
+      == CommandResult { exit_code: 1, stdout: "{stdout}\n" }
+  })
+}
+
 test "only an unowned file makes the exit code 1" with scenarios {
   with_repo(["a", "b"], "a @bo\n* @ana\n/gone @bo", () => {
     expect run_command("repo {inputs}").exit_code == 0

@@ -17,6 +17,24 @@ pub fn findings(inputs: Inputs, found: Audit) -> Text {
   ].join("\n")
 }
 
+// One row for each file, with the rule that decides it and the people who really answer for it.
+pub fn each_file(inputs: Inputs, found: Audit) -> Text {
+  people = inputs.rules.map(rule => inputs.roster.reviewers(rule.owners).keys().sorted().join(" "))
+  var rows = List<Row>()
+  for file, names in inputs.files {
+    path = "/" + names.join("/")
+    rows.push(match found.winners[file] {
+      none => [path, "no rule", "nobody"]
+      some(rule) => {
+        reviewers = if people[rule].is_empty() { "nobody" } else { people[rule][..] }
+        [path, "line {inputs.rules[rule].line}", reviewers]
+      }
+    })
+  }
+
+  unicode.format_table(rows, [])
+}
+
 fn section(title: Str, total: Str, rows: [Row], alignments: [Align]) -> Text {
   if rows.is_empty() { return "{title}: none\n" }
 
