@@ -7,16 +7,17 @@ import ./report
 import ./roster
 import ./rules
 import ./syntax { Mistake }
-import ./tree { Tree }
+import ./tree { Names }
 
 // Shows the files of a source tree that have no active reviewer.
 // Exits with 0 if every file has one, with 1 if some don't, and with 2 if it can't tell.
 data Options {
-  folder: cli.File,  // the top of the source tree
-  rules: cli.File,   // the ownership file, in the syntax of GitHub's CODEOWNERS
+  folder: cli.File?,  // the top of the source tree
+  files_from: cli.FileOrDash?,  // a list of the tree's files, such as git ls-files -z prints
+  rules: cli.File,  // the ownership file, in the syntax of GitHub's CODEOWNERS
   roster: cli.File,  // lines of "active NAME...", "departed NAME..." and "team NAME MEMBER..."
-  each_file: Bool,   // list every file with its active reviewers, in place of the report
-}
+  each_file: Bool,  // list every file with its active reviewers, in place of the report
+} where (folder is none) != (files_from is none), "give either FOLDER or --files-from"
 
 Options is cli.Cli { folder as "FOLDER" }
 
@@ -27,31 +28,41 @@ const exit_unowned: u8 = 1
 const exit_failed: u8 = 2
 
 // A link counts as a file, as it does in git, and isn't followed.
-fn walk_tree(folder: Path) -> Tree {
+fn walk_tree(folder: Path) -> List<Names> {
   entries = io.walk(
     folder,
     enter: below => not tree.is_git_data(below),
     // The walk's own failure would name the top of the tree, and not the folder at fault.
     on_failure: (below, e) => fail io.error(folder.inside(below) else folder, e.reason),
   )
-  Tree(entries.filter_map(entry => {
+  tree.files_among(entries.filter_map(entry => {
     is_source = entry.stat.kind != :folder and not tree.is_git_data(entry.name)
     if is_source { tree.split_path(entry.name) } else { none }
   }))
 }
 
+fn failure_in(source: Str, mistake: Mistake) -> Failure {
+  Failure { message: "{source}:{mistake.line}: {mistake.message}" }
+}
+
 fn parse_file<T: Owned>(file: cli.File, parse: fn(Str) -> T fails Mistake) -> T {
   text = io.read_text(file.path())
-  parse(text) catch mistake {
-    fail Failure { message: "{file.text()}:{mistake.line}: {mistake.message}" }
-  }
+  parse(text) catch mistake { fail failure_in(file.text(), mistake) }
+}
+
+fn read_files(options: Options) -> List<Names> {
+  if options.folder is some(folder) { return walk_tree(folder.path()) }
+
+  list = options.files_from else panic("Options has either a folder or a list")
+  bytes = io.reader_or_stdin(list.path()).read_all()
+  tree.parse_list(bytes) catch mistake { fail failure_in(list.text(), mistake) }
 }
 
 fn read_inputs(options: Options) -> Inputs {
   inputs = Inputs {
     rules: parse_file(options.rules, rules.parse),
     roster: parse_file(options.roster, roster.parse),
-    files: walk_tree(options.folder.path()).files,
+    files: read_files(options),
   }
 
   // An empty tree would pass, and it's far likelier to be a mistake than a project.

@@ -105,6 +105,25 @@ test "--each-file shows who really answers for each file" with scenarios {
   })
 }
 
+test "a list of files gives the same report as their folder" with scenarios {
+  with_repo(["a", "b/c", "b/d"], "/a @web", () => {
+    expected = run_command("repo {inputs}")
+    write_file("list", "b/d\na\nb/c\n")
+    expect run_command("--files-from list {inputs}") == expected
+    expect run_command("--files-from - {inputs}", input: "a\0b/c\0b/d\0") == expected
+    expect run_command("--files-from - {inputs}") == failure("there are no files to check")
+    expect run_command("--files-from - {inputs}", input: "a\n/b")
+      == failure("-:2: a path has to start at the top of the tree, and have no ..")
+  })
+}
+
+test "the tree has to be given in just one way" with scenarios {
+  with_repo(["a"], "* @all", () => {
+    outcome = run_command("{each("", "repo --files-from -")} {inputs}")
+    expect outcome.exit_code == 2 and outcome.stderr.contains("give either FOLDER or --files-from")
+  })
+}
+
 test "only an unowned file makes the exit code 1" with scenarios {
   with_repo(["a", "b"], "a @bo\n* @ana\n/gone @bo", () => {
     expect run_command("repo {inputs}").exit_code == 0

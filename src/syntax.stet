@@ -9,11 +9,12 @@ pub data Mistake { line: Int, message: Text }
 // A person or a team, in the form in which names are compared.
 pub type Name = Text
 
-const byte_order_mark = "\u{feff}"
+// Some editors begin a file with a byte-order mark.
+pub fn without_mark(text: Str) -> Str { text.trim_prefix("\u{feff}") }
 
 pub fn lines(text: Str) -> List<Line> {
   var found = List<Line>()
-  for index, line in text.trim_prefix(byte_order_mark).lines() {
+  for index, line in without_mark(text).lines() {
     words = split_words(line)
     if not words.is_empty() { found.push(Line { number: index + 1, words }) }
   }

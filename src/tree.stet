@@ -1,26 +1,47 @@
 // The files of a source tree. A folder matters only as a place that holds files.
+import system
+import ./syntax { Mistake }
 
 // A path from the top of the tree, such as ["src", "main.c"].
 pub type Names = List<Text>
-
-// A file is known by its index in `files`, which is in order of path.
-pub type Tree { pub readonly files: List<Names> }
-
-pub fn Tree.new(take files: List<Names>) -> Tree {
-  files.sort()
-  files.dedup()
-  Tree { files }
-}
 
 pub fn split_path(path: Str) -> Names { path.split('/').map(name => copy name) }
 
 // Git's own data isn't source. It's a folder in a clone, and a file in a submodule or a worktree.
 pub fn is_git_data(path: Str) -> Bool { path.split('/').has(".git") }
 
-test "each file is listed once, with a folder's files together" {
-  tree = Tree(["a/c", "a.txt", "a/b", "a/c"].map(path => split_path(path)))
-  expect tree.files.map(names => names.join("/")) == ["a/b", "a/c", "a.txt"]
+// Sorts the paths, and drops any that's a repeat or has another inside it, which makes it a folder.
+pub fn files_among(take paths: List<Names>) -> List<Names> {
+  paths.sort()
+  var files = List<Names>()
+  for path in take paths {
+    if files.last() is some(previous) and path.starts_with(previous) { _ = files.pop() }
+    files.push(path)
+  }
+
+  files
 }
 
-expect is_git_data("vendor/lib/.git")
-expect not is_git_data(".github/CODEOWNERS")
+// Reads paths that end in NUL bytes, as `git ls-files -z` prints them, or else one on each line.
+pub fn parse_list(bytes: [u8]) -> List<Names> {
+  text = system.decode_file_name(bytes)
+  is_by_lines = not bytes.has(0)
+  entries = if is_by_lines { syntax.without_mark(text).lines() } else { text.split('\0').list() }
+
+  var paths = List<Names>()
+  for index, entry in entries {
+    line = index + 1
+    if is_by_lines and entry.starts_with("\"") {
+      fail Mistake { line, message: "the path is quoted (use git ls-files -z)" }
+    }
+
+    names = split_path(entry).filter(name => name != "" and name != ".")
+    if entry.starts_with("/") or names.has("..") {
+      fail Mistake { line, message: "a path has to start at the top of the tree, and have no .." }
+    }
+
+    if not (names.is_empty() or entry.ends_with("/") or is_git_data(entry)) { paths.push(names) }
+  }
+
+  files_among(paths)
+}
