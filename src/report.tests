@@ -1,0 +1,163 @@
+// Compares the whole report with a slow model, which is written from SPEC.md and calls none of the
+// program's code. The world is small, so that rules, files and teams often overlap.
+import ./rules
+import ./tree
+
+table File | path: Str {
+  deep_c   | "/a/b/c/x.c"
+  deep_md  | "/a/b/c/y.md"
+  inner    | "/a/b/x.c"
+  outer    | "/a/y.md"
+  alike    | "/ab/x.c"
+  other_a  | "/b/a/x.c"
+  other_md | "/b/y.md"
+  top      | "/x.c"
+}
+
+table Shape  | text: Str {
+  everything | "*"
+  c_files    | "*.c"
+  any_a      | "a/"
+  top_a      | "/a"
+  a_children | "a/*"
+  inner      | "/a/b/"
+  b_notes    | "b/**/*.md"
+  gone       | "/gone/"
+}
+
+table covers(shape: Shape, path: Str) -> Bool {
+  :everything | _ => true
+  :c_files    | _ => path.ends_with(".c")
+  :any_a      | _ => path.contains("/a/")
+  :top_a      | _ => path.starts_with("/a/")
+  :a_children | _ => path == "/a/y.md"
+  :inner      | _ => path.starts_with("/a/b/")
+  :b_notes    | _ => path == "/b/y.md"
+  :gone       | _ => false
+}
+
+type Owner = ana | bo | cy | red | green | blue
+type Team = red | green | blue
+data ModelRule { shape: Shape, owners: List<Owner> }
+data World { rules: List<ModelRule>, members: List<(Team, Owner)>, departed: List<Owner> }
+
+const people: List<Owner> = [:ana, :bo, :cy]
+
+fn World.winner(self, file: File) -> Int? {
+  @rules.find_last_where(rule => covers(rule.shape, file.path))
+}
+
+fn World.reviewers(self, file: File) -> List<Owner> {
+  var reached = copy @rules[@winner(file) else return []].owners
+  for _ in Team.all {
+    for (team, member) in @members {
+      if reached.any(owner => owner.name == team.name) { reached.push(member) }
+    }
+  }
+
+  people.filter(person => reached.has(person) and not @departed.has(person))
+}
+
+// The areas whose files have just these reviewers, each with its files.
+fn World.areas(self, files: [File], wanted: [Owner]) -> Map<Text, List<File>> {
+  files.filter(file => @reviewers(file) == wanted).group_by(file => {
+    for end in 1..file.path.size {
+      folder = file.path[..end]
+      inside = files.filter(other => other.path.starts_with(folder))
+      if folder.ends_with("/") and inside.all(other => @reviewers(other) == wanted) {
+        return copy folder
+      }
+    }
+
+    copy file.path
+  })
+}
+
+fn World.reason(self, rule: Int) -> Text {
+  if rule < 0 { return "no rule matches" }
+  if @rules[rule].owners.is_empty() { return "line {rule + 1} names no owners" }
+
+  owners = @rules[rule].owners.map(owner => {
+    "@{owner.name} ({if people.has(owner) { "departed" } else { "no active members" }})"
+  })
+
+  "line {rule + 1}: {owners.join(", ")}"
+}
+
+fn heading(title: Str, count: Int, suffix: Str = "") -> Text {
+  if count == 0 { "{title}: none" } else { "{title}: {count}{suffix}" }
+}
+
+fn World.expected_areas(self, files: [File]) -> List<Text> {
+  of_all = " of {files.size.with_noun("file")}"
+  var lines: List<Text> = [
+    heading("Unowned", files.count(file => @reviewers(file).is_empty()), of_all),
+  ]
+  for path, inside in @areas(files, []) {
+    reasons =
+      Set.of(inside.map(file => @winner(file) else -1)).keys().sorted().map(rule => @reason(rule))
+    lines.push("{path} {inside.size.with_noun("file")} {reasons.join("\n")}")
+  }
+
+  lines.push(
+    heading("Depends on one person", files.count(file => @reviewers(file).size == 1), of_all)
+  )
+  for person in people.sorted_by(person => -files.count(file => @reviewers(file) == [person])) {
+    for path, inside in @areas(files, [person]) {
+      lines.push("{path} {inside.size.with_noun("file")} @{person.name}")
+    }
+  }
+
+  lines
+}
+
+fn World.expected_dead_rules(self, files: [File]) -> List<Text> {
+  var unmatched = List<Text>(), overridden = List<Text>()
+  for at, rule in @rules {
+    matched = files.filter(file => covers(rule.shape, file.path))
+    winners = Set.of(matched.filter_map(file => @winner(file))).keys().sorted()
+    if matched.is_empty() {
+      unmatched.push("line {at + 1} {rule.shape.text}")
+    } else if not winners.has(at) {
+      numbers = winners.map(winner => "{winner + 1}").join(", ")
+      plural = if winners.size > 1 { "s" } else { "" }
+      overridden.push("line {at + 1} {rule.shape.text} overridden by line{plural} {numbers}")
+    }
+  }
+
+  unmatched.insert(0, heading("Rules that match nothing", unmatched.size))
+  overridden.insert(0, heading("Rules that never win", overridden.size))
+  unmatched + overridden
+}
+
+fn World.inputs(self, files: [File]) -> Inputs {
+  var roster_text = "team @red\nteam @green\nteam @blue\n"
+  for (team, member) in @members { roster_text.add("team @{team.name} @{member.name}\n") }
+  for person in people {
+    roster_text.add("{if @departed.has(person) { "departed" } else { "active" }} @{person.name}\n")
+  }
+
+  rule_lines =
+    @rules.map(rule => "{rule.shape.text} {rule.owners.map(owner => "@{owner.name}").join(" ")}")
+  Inputs {
+    files: tree.parse_list(files.map(file => ".{file.path}").join("\n")),
+    rules: rules.parse(rule_lines.join("\n")),
+    roster: roster.parse(roster_text),
+  }
+}
+
+// The model doesn't line up columns. The examples in main.tests check that.
+fn without_padding(text: Str) -> Text {
+  text.lines()
+    .filter(line => not line.is_empty())
+    .map(line => line.words().list().join(" "))
+    .join("\n")
+}
+
+test "the report matches a model" (world: World, left_out: List<File>, repeated: List<File>) {
+  files = File.all.filter(file => not left_out.has(file) or repeated.has(file))
+  inputs = world.inputs(repeated + files)
+  expected = world.expected_areas(files) + world.expected_dead_rules(files)
+  expect without_padding(findings(inputs, Audit(inputs)))
+    == "{expected.join("\n")}\nNames not in the roster: none"
+}
