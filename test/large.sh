@@ -1,0 +1,39 @@
+#!/bin/sh
+# A large monorepo: a million files in 5,000 packages, with a rule and a team for each package.
+set -eu
+
+awk 'BEGIN {
+  for (package = 0; package < 5000; package++)
+    for (file = 0; file < 200; file++)
+      printf "packages/p%d/src/main/part%d/file%d_%d.c\n", package, file % 10, package, file
+}' > files
+
+# The wildcards have no exact name, so each has to be tried on every file.
+awk 'BEGIN {
+  print "* @all"
+  for (package = 0; package < 5000; package++) printf "/packages/p%d/src/ @team%d\n", package, package
+  for (kind = 0; kind < 20; kind++) printf "*.kind%d @all\n", kind
+}' > owners
+
+# Of every ten teams, one has lost both of its members and one has lost one.
+awk 'BEGIN {
+  for (team = 0; team < 5000; team++) {
+    printf "team @all @team%d\nteam @team%d @a%d @b%d\n", team, team, team, team
+    printf "%s @a%d\n", team % 10 < 2 ? "departed" : "active", team
+    printf "%s @b%d\n", team % 10 < 1 ? "departed" : "active", team
+  }
+}' > roster
+
+code=0
+"$PROGRAM" --files-from files --rules owners --roster roster > out || code=$?
+test "$code" = 1
+
+cat > expected <<'END'
+Unowned: 100,000 of 1,000,000 files
+Depends on one person: 100,000 of 1,000,000 files
+Rules that match nothing: 20
+Rules that never win: 1
+Names not in the roster: none
+END
+grep '^[A-Z]' out | diff expected -
+test "$(grep -c '^  /packages/p[0-9]*/  *200 files' out)" = 1000
