@@ -5,9 +5,9 @@ part proofs/pattern
 
 // A pattern is a list of steps, which have to use up all of a file's path between them.
 pub type Step =
-  | exact(Text)     // one name
-  | wildcard(Text)  // one name, by a pattern with `*`, `?` or `\` in it
-  | any_names       // any number of names, or none
+  | exact(Text)                         // one name
+  | wildcard(text: Text, ending: Text)  // one name, by a pattern with `*`, `?` or `\` in it
+  | any_names                           // any number of names, or none
 
 pub type Pattern { pub readonly steps: List<Step> }
 
@@ -30,7 +30,7 @@ pub fn parse(text: Str) -> Pattern {
 
   if text.ends_with("/") or names.last() == "**" {
     // This covers what's inside a folder, and not a file of the same name.
-    steps.push(:wildcard("*"))
+    steps.push(:wildcard("*", ""))
     steps.push(:any_names)
   } else if names.last() != "*" {
     // This covers a file or all that's in a folder. But `docs/*` stops short of subfolders.
@@ -46,13 +46,15 @@ fn parse_step(name: Str) -> Step {
   if name.replace(`\\`, "").ends_with(`\`) { fail Problem.dangling_slash }
   if name == "**" { return :any_names }
 
-  if name.find_in(special) is none { :exact(name) } else { :wildcard(name) }
+  last_special = name.bytes.find_last_where(byte => special.has(byte)) else return :exact(name)
+  :wildcard(name, name[last_special + 1..])
 }
 
 fn Step.accepts(self, name: Str) -> Bool {
   match self {
     :exact(wanted) => name == wanted
-    :wildcard(wanted) => glob.matches_wildcard(wanted, name)
+    // A rule such as `*.js` meets every name in the tree, and its ending rules most out quickly.
+    :wildcard(wanted, ending) => name.ends_with(ending) and glob.matches_wildcard(wanted, name)
     :any_names => true
   }
 }

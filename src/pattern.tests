@@ -68,3 +68,17 @@ test "a pattern that can't mean what its author intended is refused" {
 test "many double stars don't take exponential time" {
   expect not covers("**/a/".repeat(40) + "b", "a/".repeat(200) + "c")
 }
+
+test "testing a wildcard's ending first changes no answer" {
+  pieces: List<Str> = ["", "a", "é", "*", "?", `\*`, `\\`, `\a`]
+  for first in pieces {
+    for second in pieces {
+      for third in pieces {
+        text = first + second + third
+        for name in ["a", "aa", "éa", "aéa", "*", "a*a", `\`, `\a`, `a\é`] {
+          expect parse_step(text).accepts(name) == glob.matches_wildcard(text, name)
+        }
+      }
+    }
+  }
+}
