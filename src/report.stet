@@ -119,8 +119,23 @@ fn overridden_rules(inputs: Inputs, found: Audit) -> Text {
 
 fn line_list(lines: [Int]) -> Text {
   noun = if lines.size == 1 { "line" } else { "lines" }
-  "{noun} {lines.sorted().map(line => "{line}").join(", ")}"
+  "{noun} {abridged(lines.sorted().map(line => "{line}"))}"
 }
+
+const max_listed = 10
+
+// A catch-all rule may be overridden by thousands of others, which nobody would read on one line.
+fn abridged(items: [Text]) -> Text {
+  listed = items.first_items(max_listed).join(", ")
+  if items.size <= max_listed { return listed }
+
+  "{listed} and {(items.size - max_listed).with_commas()} more"
+}
+
+expect line_list(List.filled_by(10, i => 10 - i)) == "lines 1, 2, 3, 4, 5, 6, 7, 8, 9, 10"
+
+expect line_list(List.filled_by(12, i => 12 - i))
+  == "lines 1, 2, 3, 4, 5, 6, 7, 8, 9, 10 and 2 more"
 
 // These count as nobody, so a misspelled name may be what's behind a gap.
 fn unknown_names(inputs: Inputs) -> Text {
@@ -142,6 +157,6 @@ fn unknown_names(inputs: Inputs) -> Text {
     }
   }
 
-  rows: List<Row> = uses_of.keys().sorted().map(name => [name, uses_of[name].join(", ")])
+  rows: List<Row> = uses_of.keys().sorted().map(name => [name, abridged(uses_of[name])])
   section("Names not in the roster", rows.size.with_commas(), rows, [])
 }
