@@ -22,3 +22,23 @@ SPEC.md leaves these open. Each has the answer that the program uses today.
    to them.
 6. A rule is listed as dead exactly when it decides no file, so deleting it changes no file's owners.
 7. Input that can't be read or understood stops the run. It never gives a report with parts missing.
+
+## Other rules
+- Hidden files count, and anything named .git doesn't. A link counts as one file and isn't followed.
+  An empty folder is never a gap.
+- A tree with no files is refused, so that a wrong folder or an empty pipe can't pass.
+- A list of files is split at NUL bytes if it has any, and otherwise into lines. A quoted line, an
+  absolute path and a path with `..` are refused. An entry that ends in a slash, or has another
+  inside it, is a folder and isn't counted.
+- Paths are compared exactly. Names of people and teams ignore case, and are printed in lower case.
+- A name has one `@`, with something after it, and no space, control character or any of `,;:#\`.
+- A roster that gives a name two roles, such as active and departed, is refused. Teams may contain
+  each other.
+- Brackets in a pattern are literal. A leading `!`, a `//` and a backslash at the end of a name are
+  refused. The pattern `/` covers the whole tree.
+- Dead rules are judged by the files that exist today. A rule that wins only unowned files isn't dead.
+- Gaps are in order of path. Areas that depend on one person are grouped by person, starting with
+  whoever holds the most files.
+- A list of overriding lines, or of the places that use an unknown name, shows the first ten and
+  counts the rest.
+- Control characters and invalid bytes in a path are printed as U+FFFD.
