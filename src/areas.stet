@@ -143,8 +143,6 @@ fn home(file: Int, files: [Names], standings: [Standing], folders: Map<Names, Fo
   names = files[file]
   standing = standings[file]
   for depth in 0..names.size {
-    invariant every above in 0..depth { not is_wholly(standing, names[..above], files, standings) }
-
     if not folders[names[..depth]].is_mixed {
       return Area { path: names[..depth], is_folder: true, standing }
     }

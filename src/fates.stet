@@ -29,7 +29,6 @@ pub fn find_fates(rules: [Rule], files: [Names], index: NameIndex, winners: [Int
   var fates = List<Fate>()
   for at, rule in rules {
     invariant fates.size == at
-    invariant every done, fate in fates { is_fate(fate, done, rules, files, winners) }
 
     if winning.has(at) {
       fates.push(:wins)

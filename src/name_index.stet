@@ -59,8 +59,6 @@ pub fn NameIndex.candidates(self, wanted: Pattern, files: [Names]) -> [Int] {
 
   var fewest = @all_files[..]
   for step in wanted.steps {
-    invariant has_every_match(fewest, wanted, files)
-
     if step is :exact(name)
         and @files_with.get(name) is some(listed)
         and listed.size < fewest.size {

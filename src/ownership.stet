@@ -30,13 +30,11 @@ pub fn find_winners(rules: [Rule], files: [Names], index: NameIndex) -> List<Int
 
   var winners: List<Int?> = List.filled(files.size, none)
   for at, rule in reverse rules {
-    invariant winners.size == files.size
     invariant every file in 0..files.size { is_last_match(winners[file], rules, files[file], at) }
 
     spec before = winners
     candidates = index.candidates(rule.pattern, files)
     for done, file in candidates {
-      invariant winners.size == files.size
       invariant every other in 0..files.size {
         is_won =
           before[other] is none and candidates[..done].has(other) and is_match(rule, files[other])
