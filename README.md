@@ -59,7 +59,7 @@ any order, and a team may take several. If someone has two names, make one a tea
 in `team ana@acme.example @ana`, so that they count as one person.
 
 ## What's proved
-These hold for every tree, list of rules and roster, once they have been read:
+These hold in every run that finishes, for the tree, the rules and the roster as they were read:
 - The last rule that matches a file decides it, and a file that no rule matches is unowned.
 - A rule's reviewers are exactly the active people that its owners lead to, through teams nested to
   any depth. A file is unowned if there are none, and depends on one person if there's just one.
