@@ -28,8 +28,8 @@ SPEC.md leaves these open. Each has the answer that the program uses today.
   An empty folder is never a gap.
 - A tree with no files is refused, so that a wrong folder or an empty pipe can't pass.
 - A list of files is split at NUL bytes if it has any, and otherwise into lines. A quoted line, an
-  absolute path and a path with `..` are refused. An entry that ends in a slash, or has another
-  inside it, is a folder and isn't counted.
+  absolute path and a path with `..` are refused. A path is a folder, and isn't counted, if any
+  entry spells it with `/` or `/.` at the end, or is inside it, even an entry that isn't counted itself.
 - Paths are compared exactly. Names of people and teams ignore case, and are printed in lower case.
 - A name has one `@`, with something after it, and no space, control character or any of `,;:#\`.
 - A roster that gives a name two roles, such as active and departed, is refused. Teams may contain

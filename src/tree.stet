@@ -35,13 +35,25 @@ pub fn parse_list(bytes: [u8]) -> List<Names> {
       fail Mistake { line, message: "the path is quoted (use git ls-files -z)" }
     }
 
-    names = split_path(entry).filter(name => name != "" and name != ".")
+    names = names_in(entry)
     if entry.starts_with("/") or names.has("..") {
       fail Mistake { line, message: "a path has to start at the top of the tree, and have no .." }
     }
 
-    if not (names.is_empty() or entry.ends_with("/") or is_git_data(entry)) { paths.push(names) }
+    paths.push(names)
   }
 
-  files_among(paths)
+  // Folders and git's data are dropped last, since they show that the entries above them are
+  // folders.
+  var files = files_among(paths)
+  files.retain(names => names.last() != "" and not names.has(".git"))
+  files
+}
+
+// An entry that's spelled as a folder ends in an empty name, which no file has.
+fn names_in(entry: Str) -> Names {
+  parts = split_path(entry)
+  var names = parts.filter(name => name != "" and name != ".")
+  if parts.last() == "" or parts.last() == "." { names.push("") }
+  names
 }
