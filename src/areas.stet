@@ -1,16 +1,12 @@
 // Rolls files up into the highest folders in which all of the files stand alike.
 import ./syntax { Name }
-import ./tree { Names }
+import ./tree { Names, is_inside }
 
 // How many active people answer for a file: none, just one, or more.
 pub type Standing = unowned | one_person(Name) | several_people
 
 // The top of the tree is the folder that has no names.
 pub data Area { path: Names, is_folder: Bool, standing: Standing }
-
-pub spec fn is_inside(file: Names, folder: [Text]) -> Bool {
-  folder.size < file.size and file[..folder.size] == folder
-}
 
 pub spec fn is_wholly(
   standing: Standing,

@@ -2,6 +2,8 @@
 import system
 import ./syntax { Mistake }
 
+part proofs/tree
+
 // A path from the top of the tree, such as ["src", "main.c"].
 pub type Names = List<Text>
 
@@ -10,15 +12,44 @@ pub fn split_path(path: Str) -> Names { path.split('/').map(name => copy name) }
 // Git's own data isn't source. It's a folder in a clone, and a file in a submodule or a worktree.
 pub fn is_git_data(path: Str) -> Bool { path.split('/').has(".git") }
 
+pub spec fn is_inside(file: Names, folder: [Text]) -> Bool {
+  folder.size < file.size and file[..folder.size] == folder
+}
+
+// A path that has another inside it is a folder.
+pub spec fn is_file_among(paths: [Names], path: Names) -> Bool {
+  paths.has(path) and every other in paths { not is_inside(other, path) }
+}
+
+// The order is strict, so no path comes twice.
+pub spec fn is_ascending(paths: [Names]) -> Bool {
+  every later in 0..paths.size {
+    every earlier in 0..later { paths[earlier] < paths[later] }
+  }
+}
+
 // Sorts the paths, and drops any that's a repeat or has another inside it, which makes it a folder.
 pub fn files_among(take paths: List<Names>) -> List<Names> {
+  claim every path: Names { result.has(path) == is_file_among(old paths, path) }
+  claim is_ascending(result)
+
+  spec given = paths
+  proof paths_can_be_sorted(paths)
   paths.sort()
+  spec sorted = paths
+  prove sorted.sorted((a, b) => a < b)
   var files = List<Names>()
-  for path in take paths {
+  for at, path in take paths {
+    invariant files.last() == sorted[..at].last()
+    invariant are_files_among(files, sorted[..at])
+
+    proof next_path_is_a_file(files, sorted[..at], path)
+    prove sorted[..at + 1] == sorted[..at] + [path]
     if files.last() is some(previous) and path.starts_with(previous) { _ = files.pop() }
     files.push(path)
   }
 
+  proof order_is_ignored(files, sorted, given)
   files
 }
 

@@ -1,0 +1,76 @@
+// Why `files_among` only has to compare each sorted path with the one before it.
+part of tree
+
+spec fn are_files_among(files: [Names], paths: [Names]) -> Bool {
+  opaque
+  is_ascending(files)
+    and (every file in files { is_file_among(paths, file) })
+    and every path in paths {
+      if is_file_among(paths, path) { files.has(path) }
+    }
+}
+
+proof fn folder_comes_first(folder: Names, path: Names) {
+  claim if is_inside(path, folder) { folder < path }
+}
+
+proof fn contents_follow_their_folder(folder: Names, between: Names, path: Names) {
+  claim if is_inside(path, folder) and folder < between <= path { is_inside(between, folder) }
+}
+
+proof fn next_path_is_a_file(files: [Names], done: [Names], path: Names) {
+  require are_files_among(files, done), files.last() == done.last()
+  require every each in done { each <= path }
+  claim if files.last() is some(previous) and previous.is_prefix_of(path) {
+    are_files_among(files[..files.size - 1] + [path], done + [path])
+  } else {
+    are_files_among(files + [path], done + [path])
+  }
+
+  prove every each in done { not is_inside(each, path) } by { folder_comes_first(path, each) }
+
+  if files.last() is some(previous) {
+    prove every at in 0..files.size - 1 { not is_inside(path, files[at]) } by {
+      contents_follow_their_folder(files[at], previous, path)
+    }
+
+    prove every at in 0..files.size - 1 { files[at] < path } by {
+      order_is_transitive(files[at], previous, path)
+    }
+
+    if previous.is_prefix_of(path) {
+      prove previous == path or is_inside(path, previous)
+      path_is_added(files[..files.size - 1], done, path)
+    } else {
+      prove previous < path
+      path_is_added(files, done, path)
+    }
+  } else {
+    path_is_added(files, done, path)
+  }
+}
+
+proof fn order_is_transitive(first: Names, second: Names, third: Names) {
+  claim if first < second <= third { first < third }
+}
+
+proof fn path_is_added(kept: [Names], done: [Names], path: Names) {
+  require is_ascending(kept)
+  require every file in kept {
+    is_file_among(done, file) and file < path and not is_inside(path, file)
+  }
+
+  require every each in done { not is_inside(each, path) }
+  require every each in done {
+    if is_file_among(done, each) { kept.has(each) or each == path or is_inside(path, each) }
+  }
+
+  claim are_files_among(kept + [path], done + [path])
+}
+
+proof fn order_is_ignored(files: [Names], sorted: [Names], paths: [Names]) {
+  require are_files_among(files, sorted), is_permutation(sorted, paths)
+  claim are_files_among(files, paths)
+}
+
+proof fn paths_can_be_sorted(paths: [Names]) { claim is_strict_weak_order(paths, (a, b) => a < b) }
