@@ -41,6 +41,9 @@ fn standing_of(roster: Roster, owners: [Name]) -> Standing {
 }
 
 pub fn Audit.new(inputs: Inputs) -> Audit {
+  // The claims below know a file by its index, so they'd let a repeated path count twice.
+  proved require tree.are_distinct_files(inputs.files)
+
   // The last rule to match a file alone decides how it stands.
   claim are_winners(result.winners, inputs.rules, inputs.files)
   claim result.standings.size == inputs.files.size

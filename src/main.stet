@@ -29,15 +29,39 @@ const exit_failed: u8 = 2
 
 // A link counts as a file, as it does in git, and isn't followed.
 fn walk_tree(folder: Path) -> List<Names> {
-  entries = io.walk(
-    folder,
-    enter: below => not tree.is_git_data(below),
-    // The walk's own failure would name the top of the tree, and not the folder at fault.
-    on_failure: (below, e) => fail io.error(folder.inside(below) else folder, e.reason),
+  files_in(
+    io.walk(
+      folder,
+      enter: below => not tree.is_git_data(below),
+      // The walk's own failure would name the top of the tree, and not the folder at fault.
+      on_failure: (below, e) => fail io.error(folder.inside(below) else folder, e.reason),
+    )
   )
+}
+
+spec fn is_source(entry: io.WalkEntry) -> Bool {
+  entry.stat.kind is not :folder and not entry.name.parts('/').has(".git")
+}
+
+fn files_in(entries: [io.WalkEntry]) -> List<Names> {
+  claim tree.are_distinct_files(result)
+  claim every file in result {
+    any entry in entries { is_source(entry) and file == entry.name.parts('/') }
+  }
+
+  // No file is lost, unless it became a folder during the walk.
+  claim every entry in entries {
+    if is_source(entry) {
+      any file in result { file == entry.name.parts('/') } or any other in entries {
+        is_source(other)
+          and tree.is_inside(tree.split_path(other.name), tree.split_path(entry.name))
+      }
+    }
+  }
+
   tree.files_among(entries.filter_map(entry => {
-    is_source = entry.stat.kind != :folder and not tree.is_git_data(entry.name)
-    if is_source { tree.split_path(entry.name) } else { none }
+    is_kept = entry.stat.kind != :folder and not tree.is_git_data(entry.name)
+    if is_kept { tree.split_path(entry.name) } else { none }
   }))
 }
 

@@ -7,10 +7,18 @@ part proofs/tree
 // A path from the top of the tree, such as ["src", "main.c"].
 pub type Names = List<Text>
 
-pub fn split_path(path: Str) -> Names { path.split('/').map(name => copy name) }
+pub fn split_path(path: Str) -> Names {
+  claim result == path.parts('/')
+
+  path.split('/').map(name => copy name)
+}
 
 // Git's own data isn't source. It's a folder in a clone, and a file in a submodule or a worktree.
-pub fn is_git_data(path: Str) -> Bool { path.split('/').has(".git") }
+pub fn is_git_data(path: Str) -> Bool {
+  claim result == path.parts('/').has(".git")
+
+  path.split('/').has(".git")
+}
 
 pub spec fn is_inside(file: Names, folder: [Text]) -> Bool {
   folder.size < file.size and file[..folder.size] == folder
@@ -28,10 +36,15 @@ pub spec fn is_ascending(paths: [Names]) -> Bool {
   }
 }
 
+// No file comes twice, or is also the folder of another.
+pub spec fn are_distinct_files(files: [Names]) -> Bool {
+  is_ascending(files) and every file in files { is_file_among(files, file) }
+}
+
 // Sorts the paths, and drops any that's a repeat or has another inside it, which makes it a folder.
 pub fn files_among(take paths: List<Names>) -> List<Names> {
   claim every path: Names { result.has(path) == is_file_among(old paths, path) }
-  claim is_ascending(result)
+  claim are_distinct_files(result)
 
   spec given = paths
   proof paths_can_be_sorted(paths)
@@ -55,12 +68,40 @@ pub fn files_among(take paths: List<Names>) -> List<Names> {
 
 // Reads paths that end in NUL bytes, as `git ls-files -z` prints them, or else one on each line.
 pub fn parse_list(bytes: [u8]) -> List<Names> {
+  claim if succeeds { are_distinct_files(result) }
+
   text = system.decode_file_name(bytes)
   is_by_lines = not bytes.has(0)
   entries = if is_by_lines { syntax.without_mark(text).lines() } else { text.split('\0').list() }
+  parse_entries(entries, is_by_lines)
+}
+
+spec fn is_refused(entry: Str, is_by_lines: Bool) -> Bool {
+  is_by_lines and entry.starts_with("\"") or entry.starts_with("/") or entry.parts('/').has("..")
+}
+
+fn parse_entries(entries: [Str], is_by_lines: Bool) -> List<Names> {
+  claim fails == any entry in entries { is_refused(entry, is_by_lines) }
+  claim if succeeds { are_distinct_files(result) }
+
+  // The files are just the entries that aren't folders or git's own data.
+  claim if succeeds {
+    every path: Names {
+      result.has(path)
+        == ((any entry in entries { names_in(entry) == path })
+          and path.last() != ""
+          and not path.has(".git")
+          and every entry in entries { not is_inside(names_in(entry), path) })
+    }
+  }
 
   var paths = List<Names>()
   for index, entry in entries {
+    invariant paths.size == index
+    invariant every done in 0..index {
+      paths[done] == names_in(entries[done]) and not is_refused(entries[done], is_by_lines)
+    }
+
     line = index + 1
     if is_by_lines and entry.starts_with("\"") {
       fail Mistake { line, message: "the path is quoted (use git ls-files -z)" }
@@ -83,8 +124,14 @@ pub fn parse_list(bytes: [u8]) -> List<Names> {
 
 // An entry that's spelled as a folder ends in an empty name, which no file has.
 fn names_in(entry: Str) -> Names {
+  spec written = entry.parts('/')
+  spec kept = written.filter(name => name != "" and name != ".")
+  claim result == if written.last() == "" or written.last() == "." { kept + [[]] } else { kept }
+  claim result.has("..") == written.has("..")
+
   parts = split_path(entry)
   var names = parts.filter(name => name != "" and name != ".")
+  prove names == kept
   if parts.last() == "" or parts.last() == "." { names.push("") }
   names
 }
