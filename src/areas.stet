@@ -33,6 +33,10 @@ pub spec fn is_home(area: Area, file: Int, files: [Names], standings: [Standing]
     }
 }
 
+pub spec fn unowned_total(areas: Map<Area, List<Int>>) -> Int {
+  areas.entry_list().sum(entry => if entry.key.standing is :unowned { entry.value.size } else { 0 })
+}
+
 // Gives the files of each area, in the order of `files`.
 pub fn roll_up(files: [Names], standings: [Standing]) -> Map<Area, List<Int>> {
   proved require files.size == standings.size
@@ -48,6 +52,7 @@ pub fn roll_up(files: [Names], standings: [Standing]) -> Map<Area, List<Int>> {
 
   // The counts add up, so no file is listed twice.
   claim result.values().sum(listed => listed.size) == files.size
+  claim unowned_total(result) == standings.count(standing => standing is :unowned)
 
   // No folder is called unowned while somebody answers for a file in it.
   claim every area, _ in result {
@@ -70,6 +75,7 @@ pub fn roll_up(files: [Names], standings: [Standing]) -> Map<Area, List<Int>> {
     }
 
     invariant areas.values().sum(listed => listed.size) == file
+    invariant unowned_total(areas) == standings[..file].count(standing => standing is :unowned)
 
     areas.get_or_insert(home(file, files, standings, folders), []).push(file)
   }

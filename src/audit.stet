@@ -2,13 +2,22 @@
 import ./areas { Area, Standing, is_home }
 import ./fates { Fate, is_fate }
 import ./name_index { NameIndex }
-import ./ownership { are_winners }
+import ./ownership { are_winners, is_last_match }
 import ./roster { Roster }
 import ./rules { Rule }
 import ./syntax { Name }
 import ./tree { Names }
 
 pub data Inputs { files: List<Names>, rules: List<Rule>, roster: Roster }
+
+// Either no rule matches the file, or the last one that does leads to no active person.
+pub spec fn Inputs.is_unowned(self, file: Names) -> Bool {
+  every at, rule in @rules {
+    if is_last_match(at, @rules, file, 0) {
+      every name: Name { not @roster.is_reviewer(rule.owners, name) }
+    }
+  }
+}
 
 // `winners` and `standings` have an item for each file, and `fates` has one for each rule.
 pub data Audit {
@@ -64,6 +73,14 @@ pub fn Audit.new(inputs: Inputs) -> Audit {
   claim every area, listed in result.areas {
     listed.size > 0 and every file in listed { is_home(area, file, inputs.files, result.standings) }
   }
+
+  // The total is the number of files that nobody answers for, and the gaps add up to it.
+  claim every file, standing in result.standings {
+    (standing is :unowned) == inputs.is_unowned(inputs.files[file])
+  }
+
+  claim result.unowned_count() == inputs.files.count(file => inputs.is_unowned(file))
+  claim result.unowned_count() == areas.unowned_total(result.areas)
 
   // Every rule is rightly said to win, to match nothing, or to be overridden.
   claim result.fates.size == inputs.rules.size
