@@ -95,20 +95,44 @@ fn read_inputs(options: Options) -> Inputs {
   inputs
 }
 
-fn run(options: Options) -> u8 {
-  inputs = read_inputs(options)
-  found = Audit(inputs)
-  text = if options.each_file {
-    report.each_file(inputs, found)
-  } else {
-    report.findings(inputs, found)
-  }
+spec fn has_gap(inputs: Inputs) -> Bool {
+  opaque
+  any file in inputs.files { inputs.is_unowned(file) }
+}
 
+// What to print, and the exit code.
+fn judge(inputs: Inputs, each_file: Bool) -> (Text, u8) {
+  proved require tree.are_distinct_files(inputs.files)
+  claim result.1 == if has_gap(inputs) { 1 } else { 0 }
+
+  found = Audit(inputs)
+  text = if each_file { report.each_file(inputs, found) } else { report.findings(inputs, found) }
+  (text, if found.unowned_count() > 0 { exit_unowned } else { 0 })
+}
+
+fn run(options: Options) -> u8 {
+  (text, exit_code) = judge(read_inputs(options), options.each_file)
   io.write_stdout(text)
-  if found.unowned_count() > 0 { exit_unowned } else { 0 }
+  exit_code
 }
 
 fn main() -> u8 {
+  // A CI job passes only if every file has an active reviewer, or if it only asked for help.
+  claim if result == 0 {
+    cli.report returned 0
+      or any read_inputs returned inputs { not inputs.files.is_empty() and not has_gap(inputs) }
+  }
+
+  claim if read_inputs returned _ and io.write_stdout returned _ {
+    every read_inputs returned inputs {
+      result == if has_gap(inputs) { 1 } else { 0 }
+    }
+  }
+
+  // Input that can't be read or understood gives no report, and a lost report isn't a pass.
+  claim if read_inputs failed _ { result == 2 and io.write_stdout never called }
+  claim if io.write_stdout failed _ { result == 2 }
+
   options = cli.read<Options>("unowned") catch e { return cli.report(e) }
   run(options) catch e {
     match e {
