@@ -80,7 +80,7 @@ pub fn Audit.new(inputs: Inputs) -> Audit {
   }
 
   claim result.unowned_count() == inputs.files.count(file => inputs.is_unowned(file))
-  claim result.unowned_count() == areas.unowned_total(result.areas)
+  claim result.gaps_add_up()
 
   // Every rule is rightly said to win, to match nothing, or to be overridden.
   claim result.fates.size == inputs.rules.size
@@ -102,3 +102,7 @@ pub fn Audit.new(inputs: Inputs) -> Audit {
 }
 
 pub fn Audit.unowned_count(self) -> Int { @standings.count(standing => standing is :unowned) }
+
+pub spec fn Audit.gaps_add_up(self) -> Bool {
+  areas.unowned_total(@areas) == @unowned_count() and every _, listed in @areas { listed.size > 0 }
+}

@@ -104,6 +104,10 @@ spec fn has_gap(inputs: Inputs) -> Bool {
 fn judge(inputs: Inputs, each_file: Bool) -> (Text, u8) {
   proved require tree.are_distinct_files(inputs.files)
   claim result.1 == if has_gap(inputs) { 1 } else { 0 }
+  claim each_file
+    or result.0.starts_with(
+      report.headline(inputs.files.count(file => inputs.is_unowned(file)), inputs.files.size)
+    )
 
   found = Audit(inputs)
   text = if each_file { report.each_file(inputs, found) } else { report.findings(inputs, found) }
@@ -111,6 +115,10 @@ fn judge(inputs: Inputs, each_file: Bool) -> (Text, u8) {
 }
 
 fn run(options: Options) -> u8 {
+  claim if succeeds {
+    any judge returned outcome { io.printed() == outcome.0.bytes }
+  }
+
   (text, exit_code) = judge(read_inputs(options), options.each_file)
   io.write_stdout(text)
   exit_code

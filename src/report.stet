@@ -1,13 +1,31 @@
 // Puts an audit into words. Every name from outside is printed in a table's cell, where control
 // characters are replaced, so a file's name can't forge a line or steer the terminal.
 import unicode { Align }
+import ./areas { Area }
 import ./audit { Audit, Inputs }
 import ./roster { Roster }
 import ./syntax { Name }
 
 type Row = List<Text>
 
+// The report's first line, which a CI job may read.
+pub spec fn headline(unowned: Int, total: Int) -> [u8] {
+  if unowned == 0 { return "Unowned: none\n" }
+
+  noun = if total == 1 { "file" } else { "files" }
+  "Unowned: ".bytes
+    + decimal_with_commas(unowned)
+    + " of "
+    + decimal_with_commas(total)
+    + " "
+    + noun
+    + "\n"
+}
+
 pub fn findings(inputs: Inputs, found: Audit) -> Text {
+  proved require found.gaps_add_up()
+  claim result.starts_with(headline(found.unowned_count(), inputs.files.size))
+
   [
     gaps(inputs, found),
     lone_reviewers(inputs, found),
@@ -36,6 +54,8 @@ pub fn each_file(inputs: Inputs, found: Audit) -> Text {
 }
 
 fn section(title: Str, total: Str, rows: [Row], alignments: [Align]) -> Text {
+  claim result.starts_with(if rows.is_empty() { "{title}: none\n" } else { "{title}: {total}\n" })
+
   if rows.is_empty() { return "{title}: none\n" }
 
   var text = "{title}: {total}\n"
@@ -47,23 +67,36 @@ fn share(count: Int, inputs: Inputs) -> Text {
   "{count.with_commas()} of {inputs.files.size.with_noun("file")}"
 }
 
-// A gap has one row for each rule that's behind it.
 fn gaps(inputs: Inputs, found: Audit) -> Text {
+  proved require found.gaps_add_up()
+  claim result.starts_with(headline(found.unowned_count(), inputs.files.size))
+
   var rows = List<Row>()
   for area, files in found.areas {
-    if area.standing is not :unowned { continue }
+    invariant rows.is_empty()
+      == every done, _ in found.areas { _rest.has(done) or done.standing is not :unowned }
 
-    for at, winner in Set.of(files.map(file => found.winners[file]))
-        .keys()
-        .sorted_by(rule => rule else -1) {
-      reason = why_unowned(inputs, winner)
-      rows.push(
-        if at == 0 { [area.text(), files.size.with_noun("file"), reason] } else { ["", "", reason] }
-      )
-    }
+    if area.standing is :unowned { rows.append(gap_rows(inputs, found, area, files)) }
   }
 
+  prove rows.is_empty() == (found.unowned_count() == 0)
   section("Unowned", share(found.unowned_count(), inputs), rows, [:left, :right])
+}
+
+// A gap has one row for each rule that's behind it.
+fn gap_rows(inputs: Inputs, found: Audit, area: Area, files: [Int]) -> List<Row> {
+  claim result.is_empty() == files.is_empty()
+
+  winners = Set.of(files.map(file => found.winners[file])).keys().sorted_by(rule => rule else -1)
+  var rows = List<Row>()
+  for at, winner in winners {
+    reason = why_unowned(inputs, winner)
+    rows.push(
+      if at == 0 { [area.text(), files.size.with_noun("file"), reason] } else { ["", "", reason] }
+    )
+  }
+
+  rows
 }
 
 fn why_unowned(inputs: Inputs, winner: Int?) -> Text {
