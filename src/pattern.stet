@@ -1,7 +1,8 @@
 // The path patterns of an ownership file, as GitHub's CODEOWNERS has them.
 import glob
+import ./tree { Names }
 
-part proofs/pattern
+part pattern_meaning, proofs/pattern, proofs/pattern_meaning
 
 // A pattern is a list of steps, which have to use up all of a file's path between them.
 pub type Step =
@@ -18,6 +19,12 @@ pub table Problem | message: Str {
 }
 
 pub fn parse(text: Str) -> Pattern {
+  claim if succeeds { result.means(text) }
+  claim if text.starts_with("!") or text.contains("//") { fails }
+  claim if fails {
+    text.starts_with("!") or text.contains("//") or text.has('\\')
+  }
+
   if text.starts_with("!") { fail Problem.negated }
   if text.contains("//") { fail Problem.empty_name }
 
@@ -26,7 +33,16 @@ pub fn parse(text: Str) -> Pattern {
   if text != "/" and not text.trim_suffix("/").has('/') { steps.push(:any_names) }
 
   names = text.split('/').filter(name => not name.is_empty())
-  for name in names { steps.push(parse_step(name)) }
+  prove names == written_names(text)
+  spec start = steps
+  for at, name in names {
+    invariant steps.size == start.size + at and steps[..start.size] == start
+    invariant every done in 0..at { is_step_for(steps[start.size + done], names[done]) }
+
+    steps.push(parse_step(name))
+  }
+
+  spec middle = steps[start.size..]
 
   if text.ends_with("/") or names.last() == "**" {
     // This covers what's inside a folder, and not a file of the same name.
@@ -37,12 +53,22 @@ pub fn parse(text: Str) -> Pattern {
     steps.push(:any_names)
   }
 
+  prove steps == start + middle + last_steps(reach_of(text))
+  prove every file: Names {
+    if is_bytewise(text, file) { spells(steps, file) == text_covers(text, file) }
+  } by {
+    steps_spell_the_text(steps, middle, text, file)
+  }
+
   Pattern { steps }
 }
 
 const special = ascii_set(`*?\`)
 
 fn parse_step(name: Str) -> Step {
+  claim if succeeds { is_step_for(result, name) }
+  claim if fails { name.has('\\') }
+
   if name.replace(`\\`, "").ends_with(`\`) { fail Problem.dangling_slash }
   if name == "**" { return :any_names }
 
@@ -51,10 +77,25 @@ fn parse_step(name: Str) -> Step {
 }
 
 fn Step.accepts(self, name: Str) -> Bool {
+  claim result == @spells_name(name)
+
   match self {
     :exact(wanted) => name == wanted
     // A rule such as `*.js` meets every name in the tree, and its ending rules most out quickly.
     :wildcard(wanted, ending) => name.ends_with(ending) and glob.matches_wildcard(wanted, name)
+    :any_names => true
+  }
+}
+
+spec fn Step.spells_name(self, name: Str) -> Bool {
+  match self {
+    :exact(wanted) => name == wanted
+    :wildcard(wanted, ending) => name.ends_with(ending)
+      and if not wanted.has('?') or name.is_ascii() {
+        glob.matches_bytewise(wanted, name)
+      } else {
+        glob.matches_wildcard(wanted, name)
+      }
     :any_names => true
   }
 }
@@ -68,7 +109,7 @@ pub spec fn spells(steps: [Step], names: [Text]) -> Bool {
     return spells(steps[1..], names) or names.size > 0 and spells(steps, names[1..])
   }
 
-  names.size > 0 and steps[0].accepts(names[0]) and spells(steps[1..], names[1..])
+  names.size > 0 and steps[0].spells_name(names[0]) and spells(steps[1..], names[1..])
 }
 
 // After a mismatch, only the latest `:any_names` takes one more name. An earlier one never needs

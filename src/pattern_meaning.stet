@@ -1,0 +1,58 @@
+// What a pattern's text means, as README.md's table has it. Only claims use these.
+part of pattern
+
+// What has to be at the path that a pattern spells.
+type Reach = file | folder | file_or_folder
+
+spec fn written_names(text: [u8]) -> [List<u8>] { text.parts('/').filter(name => name.size > 0) }
+
+spec fn reach_of(text: [u8]) -> Reach {
+  if text.ends_with("/") or written_names(text).last() == "**" { return :folder }
+  if written_names(text).last() == "*" { :file } else { :file_or_folder }
+}
+
+// Whether the pattern applies only from the top of the tree.
+spec fn is_anchored(text: [u8]) -> Bool {
+  text == "/" or any at in 0..text.size - 1 { text[at] == '/' }
+}
+
+spec fn fits(written: [List<u8>], reach: Reach, names: [Text]) -> Bool {
+  decreases written.size + names.size
+
+  if written.size == 0 {
+    return match reach {
+      :file => names.size == 0
+      :folder => names.size > 0
+      :file_or_folder => true
+    }
+  }
+
+  if written[0] == "**" {
+    return fits(written[1..], reach, names) or names.size > 0 and fits(written, reach, names[1..])
+  }
+
+  names.size > 0
+    and glob.matches_bytewise(written[0], names[0])
+    and fits(written[1..], reach, names[1..])
+}
+
+spec fn text_covers(text: [u8], file: [Text]) -> Bool {
+  written = written_names(text)
+  fits(if is_anchored(text) { written } else { ["**".bytes] + written }, reach_of(text), file)
+}
+
+// glob promises nothing about a `?` in a name that isn't ASCII, so that case is only tested.
+spec fn is_bytewise(text: [u8], file: [Text]) -> Bool {
+  not text.has('?') or every name in file { name.bytes.is_ascii() }
+}
+
+pub spec fn Pattern.means(self, text: [u8]) -> Bool {
+  opaque
+  every file: Names {
+    if is_bytewise(text, file) { spells(@steps, file) == text_covers(text, file) }
+  }
+}
+
+spec fn is_plain(text: [u8]) -> Bool {
+  every byte in text { byte is not '*' | '?' | '\\' }
+}
