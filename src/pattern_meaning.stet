@@ -56,3 +56,29 @@ pub spec fn Pattern.means(self, text: [u8]) -> Bool {
 spec fn is_plain(text: [u8]) -> Bool {
   every byte in text { byte is not '*' | '?' | '\\' }
 }
+
+// A rule for /docs never hands its owners /docs2 or /src/docs, and misses nothing in /docs.
+pub proof fn plain_path_covers_only_what_is_there(text: [u8], file: [Text]) {
+  require is_plain(text), is_anchored(text)
+
+  spec path = written_names(text)
+  claim text_covers(text, file)
+    == (path.size <= file.size
+      and file[..path.size] == path
+      and not (text.ends_with("/") and path.size == file.size))
+
+  parts_have_only_its_bytes(text, '*')
+  parts_have_only_its_bytes(text, '?')
+  parts_have_only_its_bytes(text, '\\')
+  plain_names_fit_themselves(path, reach_of(text), file)
+}
+
+// A rule for build covers every path that has that very name in it, and no other.
+pub proof fn plain_name_covers_any_depth(name: [u8], file: [Text]) {
+  require is_plain(name), name.size > 0, not name.has('/')
+  claim text_covers(name, file) == any each in file { each == name }
+
+  parts_one(name, '/')
+  prove written_names(name) == [name]
+  plain_name_fits_anywhere(name, file)
+}

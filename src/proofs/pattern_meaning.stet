@@ -123,3 +123,24 @@ proof fn steps_spell_the_text(steps: [Step], middle: [Step], text: Str, file: [T
     file,
   )
 }
+
+proof fn plain_names_fit_themselves(path: [List<u8>], reach: Reach, file: [Text]) {
+  require every name in path { is_plain(name) }
+  claim fits(path, reach, file)
+    == (path.size <= file.size and file[..path.size] == path and fits([], reach, file[path.size..]))
+  decreases path.size
+
+  if path.size > 0 and file.size > 0 {
+    plain_text_matches_itself(path[0], file[0])
+    plain_names_fit_themselves(path[1..], reach, file[1..])
+  }
+}
+
+proof fn plain_name_fits_anywhere(name: [u8], file: [Text]) {
+  require is_plain(name)
+  claim fits(["**".bytes, name], :file_or_folder, file) == any each in file { each == name }
+  decreases file.size
+
+  plain_names_fit_themselves([name], :file_or_folder, file)
+  if file.size > 0 { plain_name_fits_anywhere(name, file[1..]) }
+}
