@@ -1,3 +1,4 @@
+import ./pattern_model { Glob, Shape }
 import ./tree
 
 const paths: List<Text> = [
@@ -80,5 +81,49 @@ test "testing a wildcard's ending first changes no answer" {
         }
       }
     }
+  }
+}
+
+// All the lists of 1 to `max_size` of the items.
+fn sequences<T: Copy>(items: [T], max_size: Int) -> List<List<T>> {
+  var all = List<List<T>>(), longest: List<List<T>> = [[]]
+  for _ in 0..max_size {
+    longest = longest.flat_map(start => items.map(item => start + [item]))
+    all.extend(longest)
+  }
+
+  all
+}
+
+test "every short pattern covers the paths that a model says" {
+  has_first_slash = each(false, true)
+  has_last_slash = each(false, true)
+  short_paths = sequences<Text>(["a", "b"], 4).map(names => names.join("/"))
+  for globs in sequences<Glob>([:a, :b, :any_name, :any_folders, :from_a], 3) {
+    shape = Shape { has_first_slash, globs, has_last_slash }
+    parsed = parse(shape.text())
+    expect (shape.text(), short_paths.filter(path => parsed.matches(tree.split_path(path))))
+      == (shape.text(), short_paths.filter(path => shape.covers(path)))
+  }
+}
+
+// The proofs leave out a question mark against a name that isn't ASCII.
+test "every short wildcard fits the names that a model says, whatever a character's size" {
+  names = sequences<Text>(["a", "é", "😀", "?"], 3).map(letters => letters.join(""))
+  for pieces in sequences<Text>(["a", "é", "*", "?", `\?`, `\é`], 3) {
+    text = pieces.join("")
+    step = parse_step(text)
+    expect (text, names.filter(name => step.accepts(name)))
+      == (text, names.filter(name => pattern_model.fits(text.char_list(), name.char_list())))
+  }
+}
+
+test "a name is refused just if it ends in an odd number of backslashes" {
+  count = each(0..6)
+  text = each("a", `\a`, `\\a`, `\\\a`) + `\`.repeat(count) + each("", "/", "/b")
+  if count % 2 == 1 {
+    expect parse(text) fails Problem.dangling_slash
+  } else {
+    expect parse(text) succeeds
   }
 }
