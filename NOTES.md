@@ -7,6 +7,9 @@ SPEC.md leaves these open. Each has the answer that the program uses today.
   names it, since a false alarm does less harm than a hidden gap.
 - **Which dialect is the ownership file in?** GitHub's CODEOWNERS, where the last matching rule
   decides. GitLab's sections, which let several rules decide at once, aren't understood.
+- **Does `docs/**/` cover the files directly in docs?** Yes, since `**` may stand for no folders. In
+  a gitignore file it covers only the subfolders, and GitHub's answer couldn't be checked here. The
+  other difference from git is GitHub's own: `docs/*` stops short of subfolders.
 - **What is an area that depends on one person?** The highest folder in which every file has that
   person as its only active reviewer, or else a single file. It's rolled up just as a gap is.
 - **Which findings fail a run?** Only unowned files. The others are advice.
