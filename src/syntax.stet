@@ -12,9 +12,27 @@ pub type Name = Text
 // Some editors begin a file with a byte-order mark.
 pub fn without_mark(text: Str) -> Str { text.trim_prefix("\u{feff}") }
 
+// Whether `found` has each of the text's lines that has words, in order, and nothing else.
+spec fn are_lines_of(found: [Line], written: [Str]) -> Bool {
+  (every line in found {
+    1 <= line.number <= written.size and line.words == words_of(written[line.number - 1])
+  })
+    and (every later in 0..found.size {
+      every earlier in 0..later { found[earlier].number < found[later].number }
+    })
+    and every index in 0..written.size {
+      words_of(written[index]).is_empty() or any line in found { line.number == index + 1 }
+    }
+}
+
 pub fn lines(text: Str) -> List<Line> {
+  claim are_lines_of(result, without_mark(text).lines())
+
+  written = without_mark(text).lines()
   var found = List<Line>()
-  for index, line in without_mark(text).lines() {
+  for index, line in written {
+    invariant are_lines_of(found, written[..index])
+
     words = split_words(line)
     if not words.is_empty() { found.push(Line { number: index + 1, words }) }
   }
@@ -22,24 +40,59 @@ pub fn lines(text: Str) -> List<Line> {
   found
 }
 
-// A backslash keeps the next character in the word, and stays there itself for the pattern to read.
 // A `#` begins a comment only where a word would begin.
+spec fn words_of(line: [u8]) -> List<List<u8>> {
+  decreases line.size
+
+  if line.is_empty() or line[0] == '#' { return [] }
+  if line[0] is ' ' | '\t' { return words_of(line[1..]) }
+
+  size = first_word_size(line)
+  [line[..size]] + words_of(line[size..])
+}
+
+// A backslash keeps the next character in the word, and stays there itself for the pattern to read.
+spec fn first_word_size(line: [u8]) -> Int {
+  decreases line.size
+  claim 0 <= result <= line.size
+  claim (result == 0) == (line.is_empty() or line[0] is ' ' | '\t')
+
+  if line.is_empty() or line[0] is ' ' | '\t' { return 0 }
+  if line[0] == '\\' and line.size > 1 {
+    2 + first_word_size(line[2..])
+  } else {
+    1 + first_word_size(line[1..])
+  }
+}
+
 fn split_words(line: Str) -> List<Text> {
-  var words = List<Text>(), word = "", is_escaped = false
-  for c in line.chars {
-    if c == '#' and word.is_empty() { break }
+  claim result == words_of(line)
 
-    if is_escaped or c is not ' ' | '\t' {
-      word.push_char(c)
-    } else if not word.is_empty() {
-      words.push(replace(edit word, ""))
-    }
+  var words = List<Text>(), at = 0
+  while at < line.size and line[at] != '#' {
+    invariant 0 <= at <= line.size and words + words_of(line.bytes[at..]) == words_of(line)
 
-    is_escaped = c == '\\' and not is_escaped
+    end = word_end(line, at)
+    if end > at { words.push(line[at..end]) }
+    at = max(end, at + 1)
   }
 
-  if not word.is_empty() { words.push(word) }
   words
+}
+
+fn word_end(line: [u8], start: Size) -> Size {
+  require start <= line.size
+  claim result == start + first_word_size(line[start..])
+
+  var end = start
+  while end < line.size and line[end] is not ' ' | '\t' {
+    invariant start <= end <= line.size
+      and end + first_word_size(line[end..]) == start + first_word_size(line[start..])
+
+    end += if line[end] == '\\' and end + 1 < line.size { 2 } else { 1 }
+  }
+
+  end
 }
 
 // The words of the line from index `first` on, each of which has to be a name.
@@ -68,6 +121,7 @@ test "comments, blank lines, CR LF and a byte-order mark are passed over" {
 }
 
 expect split_words(`my\ notes \#1 a\\ b`) == [`my\ notes`, `\#1`, `a\\`, "b"]
+expect split_words(`é\é é\  #é`) == [`é\é`, `é\ `]
 expect lines("x @Ana A@B.example")[0].names_from(1) == ["@ana", "a@b.example"]
 
 test "a word that isn't one name is refused" {
