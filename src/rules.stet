@@ -1,11 +1,29 @@
 // The ownership file: one rule on each line, with a pattern and then its owners.
 import ./pattern { Pattern }
-import ./syntax { Mistake, Name }
+import ./syntax { Line, Mistake, Name }
 
 // `text` is the pattern as it was written. A rule with no owners leaves its files unowned.
 pub data Rule { line: Int, text: Text, pattern: Pattern, owners: List<Name> }
 
+spec fn Rule.is_read_from(self, line: Line) -> Bool {
+  @line == line.number
+    and @text == line.words[0]
+    and @pattern.means(line.words[0])
+    and line.has_names_from(1, @owners)
+}
+
 pub fn parse(text: Str) -> List<Rule> {
+  spec lines = syntax.lines(text)
+
+  // Every line that has words is one rule, so none is skipped, moved or given other owners.
+  claim if succeeds {
+    result.size == lines.size and every at, rule in result { rule.is_read_from(lines[at]) }
+  }
+
+  claim succeeds == every line in lines {
+    pattern.parse(line.words[0]) succeeds and line.has_only_names_from(1)
+  }
+
   syntax.lines(text).map(line => Rule {
     line: line.number,
     text: line.words[0],

@@ -95,8 +95,21 @@ fn word_end(line: [u8], start: Size) -> Size {
   end
 }
 
+pub spec fn Line.has_only_names_from(self, first: Size) -> Bool {
+  every at in first..@words.size { is_name(@words[at]) }
+}
+
+pub spec fn Line.has_names_from(self, first: Size, names: [Name]) -> Bool {
+  names.size == @words.size - first
+    and every at in 0..names.size { names[at] == unicode.name_key(@words[first + at]) }
+}
+
 // The words of the line from index `first` on, each of which has to be a name.
 pub fn Line.names_from(self, first: Size) -> List<Name> {
+  require first <= @words.size
+  claim succeeds == @has_only_names_from(first)
+  claim if succeeds { @has_names_from(first, result) }
+
   @words[first..].map(word => {
     if not is_name(word) {
       fail @mistake("\"{word}\" isn't a name such as @ana, @acme/web or ana@acme.example")
