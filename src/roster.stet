@@ -1,8 +1,9 @@
 // Who is active, who has left, and who is in each team.
 import graph
+import unicode
 import ./syntax { Line, Name }
 
-part proofs/roster
+part roster_meaning, proofs/roster
 
 pub type Entry = active | departed | team(members: List<Name>)
 pub type Roster { pub readonly entries: Map<Name, Entry> }
@@ -14,21 +15,71 @@ table Entry.description(self) -> Str {
 }
 
 pub fn parse(text: Str) -> Roster {
-  var roster = Roster { entries: Map() }
-  for line in syntax.lines(text) {
-    match line.words[0] {
-      "active" => for name in line.names_from(1) { roster.declare(name, :active, line) }
-      "departed" => for name in line.names_from(1) { roster.declare(name, :departed, line) }
-      "team" => {
-        names = line.names_from(1)
-        team = names.first() else fail line.mistake("the team needs a name")
-        roster.declare(team, :team(names[1..]), line)
+  spec written = syntax.lines(text)
+  claim if succeeds { result.is_read_from(written) }
+  claim succeeds
+    == ((every line in written { is_well_formed(line) }) and not has_contradiction(written))
+
+  // Somebody who is marked as departed never reviews, whatever teams they're still in.
+  claim if succeeds {
+    every name: Name {
+      every owners: List<Name> {
+        if is_given(written, name, :departed) { not result.is_reviewer(owners, name) }
       }
-      else => fail line.mistake("a line has to begin with active, departed or team")
     }
   }
 
+  lines = syntax.lines(text)
+  var roster = Roster { entries: Map() }
+  for at, line in lines {
+    invariant roster.is_read_from(lines[..at])
+    invariant every done in lines[..at] { is_well_formed(done) }
+
+    roster.read_line(line)
+  }
+
   roster
+}
+
+fn Roster.read_line(edit self, line: Line) {
+  claim if succeeds { is_well_formed(line) and @adds_line_to(old self, line) }
+  claim if fails {
+    not is_well_formed(line) or (old self).is_contradicted_by(line)
+  }
+
+  match line.words[0] {
+    "active" => @declare_people(:active, line)
+    "departed" => @declare_people(:departed, line)
+    "team" => {
+      names = line.names_from(1)
+      team = names.first() else fail line.mistake("the team needs a name")
+      @declare(team, :team(names[1..]), line)
+    }
+    else => fail line.mistake("a line has to begin with active, departed or team")
+  }
+}
+
+fn Roster.declare_people(edit self, entry: Entry, line: Line) {
+  proved require entry is :active | :departed
+
+  names = line.names_from(1)
+  prove every name: Name { names.has(name) == lists(line, 1, name) }
+  for at, name in names {
+    invariant every other: Name {
+      every role: Role {
+        @has_role(other, role)
+          == ((old self).has_role(other, role) or role == entry.role() and names[..at].has(other))
+      }
+    }
+
+    invariant every team: Name {
+      every member: Name {
+        @has_member(team, member) == (old self).has_member(team, member)
+      }
+    }
+
+    @declare(name, entry, line)
+  }
 }
 
 // A name may be repeated, which is how a long team takes several lines, but not contradicted.

@@ -1,5 +1,28 @@
-// Why a search through the teams finds just the names that some chain of teams leads to.
+// What reading one line does to a roster, and why a search through the teams finds just the names
+// that some chain of teams leads to.
 part of roster
+
+spec fn Roster.adds_line_to(self, before: Roster, line: Line) -> Bool {
+  (every name: Name {
+    every role: Role {
+      @has_role(name, role) == (before.has_role(name, role) or gives_role(line, name, role))
+    }
+  })
+    and every team: Name {
+      every member: Name {
+        @has_member(team, member)
+          == (before.has_member(team, member) or gives_member(line, team, member))
+      }
+    }
+}
+
+spec fn Roster.is_contradicted_by(self, line: Line) -> Bool {
+  any name: Name {
+    any role: Role {
+      gives_role(line, name, role) and @entries.has(name) and not @has_role(name, role)
+    }
+  }
+}
 
 spec fn is_closed(roster: Roster, owners: [Name], found: Set<Name>) -> Bool {
   (every owner in owners { found.has(owner) }) and every team, entry in roster.entries {
