@@ -83,6 +83,29 @@ fn read_files(options: Options) -> List<Names> {
 }
 
 fn read_inputs(options: Options) -> Inputs {
+  // The rules and the roster come from the files that were named for them, and nothing is changed
+  // after it's parsed.
+  claim if succeeds {
+    any io.read_text(path, _) returned text {
+      path == options.rules.path()
+        and rules.parse(text) returns parsed
+        and identical(result.rules, parsed)
+    }
+  }
+
+  claim if succeeds {
+    any io.read_text(path, _) returned text {
+      path == options.roster.path()
+        and roster.parse(text) returns parsed
+        and identical(result.roster, parsed)
+    }
+  }
+
+  claim if succeeds {
+    (any tree.parse_list returned files { result.files == files })
+      or any files_in returned files { result.files == files }
+  }
+
   inputs = Inputs {
     rules: parse_file(options.rules, rules.parse),
     roster: parse_file(options.roster, roster.parse),
