@@ -1,5 +1,6 @@
 // Compares the whole report with a slow model, which is written from SPEC.md and calls none of the
 // program's code. The world is small, so that rules, files and teams often overlap.
+import ./pattern_model { Shape }
 import ./rules
 import ./tree
 
@@ -14,7 +15,8 @@ table File | path: Str {
   top      | "/x.c"
 }
 
-table Shape  | text: Str {
+// Most generated patterns match few files, so these keep the rules overlapping.
+table Common | text: Str {
   everything | "*"
   c_files    | "*.c"
   any_a      | "a/"
@@ -25,7 +27,7 @@ table Shape  | text: Str {
   gone       | "/gone/"
 }
 
-table covers(shape: Shape, path: Str) -> Bool {
+table Common.covers(self, path: Str) -> Bool {
   :everything | _ => true
   :c_files    | _ => path.ends_with(".c")
   :any_a      | _ => path.contains("/a/")
@@ -36,15 +38,31 @@ table covers(shape: Shape, path: Str) -> Bool {
   :gone       | _ => false
 }
 
+type ModelPattern = common(Common) | generated(Shape)
+
+fn ModelPattern.text(self) -> Text {
+  match self {
+    :common(common) => common.text
+    :generated(shape) => shape.text()
+  }
+}
+
+fn ModelPattern.covers(self, file: File) -> Bool {
+  match self {
+    :common(common) => common.covers(file.path)
+    :generated(shape) => shape.covers(file.path[1..])
+  }
+}
+
 type Owner = ana | bo | cy | red | green | blue
 type Team = red | green | blue
-data ModelRule { shape: Shape, owners: List<Owner> }
+data ModelRule { pattern: ModelPattern, owners: List<Owner> }
 data World { rules: List<ModelRule>, members: List<(Team, Owner)>, departed: List<Owner> }
 
 const people: List<Owner> = [:ana, :bo, :cy]
 
 fn World.winner(self, file: File) -> Int? {
-  @rules.find_last_where(rule => covers(rule.shape, file.path))
+  @rules.find_last_where(rule => rule.pattern.covers(file))
 }
 
 fn World.reviewers(self, file: File) -> List<Owner> {
@@ -114,14 +132,14 @@ fn World.expected_areas(self, files: [File]) -> List<Text> {
 fn World.expected_dead_rules(self, files: [File]) -> List<Text> {
   var unmatched = List<Text>(), overridden = List<Text>()
   for at, rule in @rules {
-    matched = files.filter(file => covers(rule.shape, file.path))
+    matched = files.filter(file => rule.pattern.covers(file))
     winners = Set.of(matched.filter_map(file => @winner(file))).keys().sorted()
     if matched.is_empty() {
-      unmatched.push("line {at + 1} {rule.shape.text}")
+      unmatched.push("line {at + 1} {rule.pattern.text()}")
     } else if not winners.has(at) {
       numbers = winners.map(winner => "{winner + 1}").join(", ")
       plural = if winners.size > 1 { "s" } else { "" }
-      overridden.push("line {at + 1} {rule.shape.text} overridden by line{plural} {numbers}")
+      overridden.push("line {at + 1} {rule.pattern.text()} overridden by line{plural} {numbers}")
     }
   }
 
@@ -137,8 +155,9 @@ fn World.inputs(self, files: [File]) -> Inputs {
     roster_text.add("{if @departed.has(person) { "departed" } else { "active" }} @{person.name}\n")
   }
 
-  rule_lines =
-    @rules.map(rule => "{rule.shape.text} {rule.owners.map(owner => "@{owner.name}").join(" ")}")
+  rule_lines = @rules.map(
+    rule => "{rule.pattern.text()} {rule.owners.map(owner => "@{owner.name}").join(" ")}"
+  )
   Inputs {
     files: tree.parse_list(files.map(file => ".{file.path}").join("\n")),
     rules: rules.parse(rule_lines.join("\n")),
