@@ -54,12 +54,13 @@ fn ModelPattern.covers(self, file: File) -> Bool {
   }
 }
 
-type Owner = ana | bo | cy | red | green | blue
+type Owner = ana | bo | cy | red | green | blue | abe | zed
 type Team = red | green | blue
 data ModelRule { pattern: ModelPattern, owners: List<Owner> }
 data World { rules: List<ModelRule>, members: List<(Team, Owner)>, departed: List<Owner> }
 
 const people: List<Owner> = [:ana, :bo, :cy]
+const strangers: List<Owner> = [:abe, :zed]  // The roster doesn't list these.
 
 fn World.winner(self, file: File) -> Int? {
   @rules.find_last_where(rule => rule.pattern.covers(file))
@@ -95,11 +96,21 @@ fn World.reason(self, rule: Int) -> Text {
   if rule < 0 { return "no rule matches" }
   if @rules[rule].owners.is_empty() { return "line {rule + 1} names no owners" }
 
-  owners = @rules[rule].owners.map(owner => {
-    "@{owner.name} ({if people.has(owner) { "departed" } else { "no active members" }})"
-  })
-
+  owners = @rules[rule].owners.map(owner => "@{owner.name} ({excuse(owner)})")
   "line {rule + 1}: {owners.join(", ")}"
+}
+
+fn excuse(owner: Owner) -> Str {
+  if strangers.has(owner) { return "not in the roster" }
+  if people.has(owner) { "departed" } else { "no active members" }
+}
+
+fn first_ten(items: [Text]) -> Text {
+  if items.size > 10 {
+    "{items[..10].join(", ")} and {items.size - 10} more"
+  } else {
+    items.join(", ")
+  }
 }
 
 fn heading(title: Str, count: Int, suffix: Str = "") -> Text {
@@ -148,6 +159,39 @@ fn World.expected_dead_rules(self, files: [File]) -> List<Text> {
   unmatched + overridden
 }
 
+fn World.expected_unknown_names(self) -> List<Text> {
+  var lines = List<Text>()
+  for stranger in strangers {
+    var places = List<Text>()
+    for at, rule in @rules {
+      if rule.owners.has(stranger) { places.push("line {at + 1}") }
+    }
+
+    for team in Team.all {
+      if @members.has((team, stranger)) { places.push("team @{team.name}") }
+    }
+
+    if not places.is_empty() { lines.push("@{stranger.name} {first_ten(places)}") }
+  }
+
+  lines.insert(0, heading("Names not in the roster", lines.size))
+  lines
+}
+
+fn World.expected_report(self, files: [File]) -> Text {
+  (@expected_areas(files) + @expected_dead_rules(files) + @expected_unknown_names()).join("\n")
+}
+
+fn World.expected_each_file(self, files: [File]) -> Text {
+  files
+    .map(file => {
+      rule = if @winner(file) is some(at) { "line {at + 1}" } else { "no rule" }
+      names = @reviewers(file).map(person => "@{person.name}")
+      "{file.path} {rule} {if names.is_empty() { "nobody" } else { names.join(" ") }}"
+    })
+    .join("\n")
+}
+
 fn World.inputs(self, files: [File]) -> Inputs {
   var roster_text = "team @red\nteam @green\nteam @blue\n"
   for (team, member) in @members { roster_text.add("team @{team.name} @{member.name}\n") }
@@ -173,10 +217,26 @@ fn without_padding(text: Str) -> Text {
     .join("\n")
 }
 
-test "the report matches a model" (world: World, left_out: List<File>, repeated: List<File>) {
+test "the report and --each-file match a model" (
+  world: World,
+  left_out: List<File>,
+  repeated: List<File>,
+) {
   files = File.all.filter(file => not left_out.has(file) or repeated.has(file))
   inputs = world.inputs(repeated + files)
-  expected = world.expected_areas(files) + world.expected_dead_rules(files)
-  expect without_padding(findings(inputs, Audit(inputs)))
-    == "{expected.join("\n")}\nNames not in the roster: none"
+  found = Audit(inputs)
+  expect without_padding(findings(inputs, found)) == world.expected_report(files)
+  expect without_padding(each_file(inputs, found)) == world.expected_each_file(files)
+}
+
+test "a name that's used in many places has the first ten listed" {
+  rule = ModelRule { pattern: :common(:gone), owners: [:zed, :zed] }
+  world = World {
+    rules: List.filled(each(9, 10, 11), rule),
+    members: [(:blue, :zed)],
+    departed: [],
+  }
+
+  inputs = world.inputs([:top])
+  expect without_padding(findings(inputs, Audit(inputs))) == world.expected_report([:top])
 }
