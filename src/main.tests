@@ -1,6 +1,7 @@
 // These tests run the real main on a simulated machine.
 import file_details
 import server/scenarios { CommandResult, run_command, write_file }
+import ./report_model { File, Layout, World, without_padding }
 
 const sample_roster = """
   active @ana @cy
@@ -158,5 +159,36 @@ test "a mistake in the rules or the roster is reported with its line" with scena
     expect run_command("repo {inputs}")
       == failure("roster:3: a line has to begin with active, departed or team")
     expect run_command("repo --rules owners --roster x") == failure(`"x": no such file or folder`)
+  })
+}
+
+test "the command's output and exit code match a model" (
+  world: World,
+  layout: Layout,
+  first: File,
+  others: List<File>,
+) with scenarios {
+  files = File.all.filter(file => file == first or others.has(file))
+  with_repo(files.map(file => file.path[1..]), world.rules_text(layout), () => {
+    write_file("roster", world.roster_text(layout))
+    write_file("list", report_model.list_text(others + [first]))
+    for source in ["repo", "--files-from list"] {
+      report_run = run_command("{source} {inputs}")
+      expect without_padding(report_run.stdout) == world.expected_report(files)
+      expect report_run.exit_code == world.expected_exit_code(files)
+
+      listing_run = run_command("{source} {inputs} --each-file")
+      expect without_padding(listing_run.stdout) == world.expected_each_file(files)
+      expect listing_run.exit_code == world.expected_exit_code(files)
+    }
+  })
+}
+
+test "rules or a roster that aren't UTF-8 give no report" with scenarios {
+  with_repo(["a"], "* @all", () => {
+    name = each("owners", "roster")
+    write_file(if name == "owners" { "owners" } else { "roster" }, concat(["# caf", [0xe9]]))
+    outcome = run_command("repo {inputs}")
+    expect outcome.exit_code == 2 and outcome.stdout == "" and outcome.stderr.contains(name)
   })
 }
