@@ -41,6 +41,13 @@ test "every file counts, apart from git's own" with scenarios {
   })
 }
 
+test "hidden folders are searched, but git's own isn't even opened" with scenarios {
+  with_repo([".github/ci.yml", "src/.cache/a", "a.git/b", ".git/config"], "", () => {
+    file_details.chmod("repo/.git", 0)
+    expect section("Unowned") == "Unowned: 3 of 3 files\n  /  3 files  no rule matches"
+  })
+}
+
 test "each gap says why nobody answers for it" with scenarios {
   paths = ["NOTICE", "old/a", "old/b/c", "old/d", "src/a", "src/gen/b"]
   with_repo(paths, "/src/ @all\n/old/b/ @old @dee\n/old/a @bo\ngen/", () => {
@@ -138,6 +145,15 @@ test "a file's name can't forge a line of the report" with scenarios {
   with_repo(["a", "b\n\u{1b}c"], "a @all", () => {
     expect section("Unowned")
       == "Unowned: 1 of 2 files\n  /b\u{fffd}\u{fffd}c  1 file  no rule matches"
+    expect run_command("repo {inputs} --each-file").stdout.lines()[1]
+      == "/b\u{fffd}\u{fffd}c  no rule  nobody"
+  })
+}
+
+test "a word that's refused can't steer the terminal" with scenarios {
+  with_repo(["a"], "* @a\u{1b}[2J", () => {
+    outcome = run_command("repo {inputs}")
+    expect outcome.exit_code == 2 and not outcome.stderr.contains("\u{1b}")
   })
 }
 

@@ -136,8 +136,15 @@ test "comments, blank lines, CR LF and a byte-order mark are passed over" {
 expect split_words(`my\ notes \#1 a\\ b`) == [`my\ notes`, `\#1`, `a\\`, "b"]
 expect split_words(`é\é é\  #é`) == [`é\é`, `é\ `]
 expect lines("x @Ana A@B.example")[0].names_from(1) == ["@ana", "a@b.example"]
+expect lines("@ZOË @zoe\u{308}")[0].names_from(0) == ["@zoë", "@zoë"]
 
 test "a word that isn't one name is refused" {
   word = each("ana", "@", "@bo,", "@bo@cy", "@web:", "@bo#left", "@bo\u{a0}", "@bo\u{1b}")
   expect lines("\n{word}")[0].names_from(0) fails Mistake { line: 2, .. }
+}
+
+test "these are the only ASCII characters that a name can't have" {
+  code = each(0..128)
+  c = Char(u8(code))
+  expect is_name("@a{c}b") == (32 < code < 127 and not `@,;:#\`.chars.any(other => other == c))
 }
