@@ -120,7 +120,6 @@ pub fn Pattern.matches(self, names: [Text]) -> Bool {
   var step = 0, name = 0
   var gap: Int? = none, gap_end = 0  // the latest `:any_names`, and the first name that it leaves
   loop {
-    invariant 0 <= step <= @steps.size and 0 <= gap_end <= name <= names.size
     invariant if gap is some(at) {
       0 <= at < step
         and @steps[at] is :any_names

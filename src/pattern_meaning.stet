@@ -78,7 +78,5 @@ pub proof fn plain_name_covers_any_depth(name: [u8], file: [Text]) {
   require is_plain(name), name.size > 0, not name.has('/')
   claim text_covers(name, file) == any each in file { each == name }
 
-  parts_one(name, '/')
-  prove written_names(name) == [name]
   plain_name_fits_anywhere(name, file)
 }

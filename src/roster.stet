@@ -63,7 +63,6 @@ fn Roster.declare_people(edit self, entry: Entry, line: Line) {
   proved require entry is :active | :departed
 
   names = line.names_from(1)
-  prove every name: Name { names.has(name) == lists(line, 1, name) }
   for at, name in names {
     invariant every other: Name {
       every role: Role {

@@ -31,8 +31,6 @@ pub fn lines(text: Str) -> List<Line> {
   written = without_mark(text).lines()
   var found = List<Line>()
   for index, line in written {
-    invariant are_lines_of(found, written[..index])
-
     words = split_words(line)
     if not words.is_empty() { found.push(Line { number: index + 1, words }) }
   }
@@ -86,9 +84,6 @@ fn word_end(line: [u8], start: Size) -> Size {
 
   var end = start
   while end < line.size and line[end] is not ' ' | '\t' {
-    invariant start <= end <= line.size
-      and end + first_word_size(line[end..]) == start + first_word_size(line[start..])
-
     end += if line[end] == '\\' and end + 1 < line.size { 2 } else { 1 }
   }
 

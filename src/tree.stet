@@ -54,10 +54,11 @@ pub fn files_among(take paths: List<Names>) -> List<Names> {
   var files = List<Names>()
   for at, path in take paths {
     invariant files.last() == sorted[..at].last()
+
+    // The latest path stays in the list until a later one shows that it's a folder.
     invariant are_files_among(files, sorted[..at])
 
     proof next_path_is_a_file(files, sorted[..at], path)
-    prove sorted[..at + 1] == sorted[..at] + [path]
     if files.last() is some(previous) and path.starts_with(previous) { _ = files.pop() }
     files.push(path)
   }

@@ -70,12 +70,7 @@ proof fn star_matches_any_name(name: [u8]) {
 proof fn last_steps_spell_the_reach(reach: Reach, names: [Text]) {
   claim spells(last_steps(reach), names) == fits([], reach, names)
 
-  gap_takes_any_start([:any_names], names)
-  if names.size > 0 {
-    gap_takes_any_start([:any_names], names[1..])
-    star_matches_any_name(names[0])
-    step_matches_as_written(:wildcard("*", ""), "*", names[0])
-  }
+  if names.size > 0 { star_matches_any_name(names[0]) }
 }
 
 proof fn steps_spell_the_names(steps: [Step], written: [List<u8>], reach: Reach, names: [Text]) {

@@ -10,10 +10,6 @@ spec fn are_files_among(files: [Names], paths: [Names]) -> Bool {
     }
 }
 
-proof fn folder_comes_first(folder: Names, path: Names) {
-  claim if is_inside(path, folder) { folder < path }
-}
-
 proof fn contents_follow_their_folder(folder: Names, between: Names, path: Names) {
   claim if is_inside(path, folder) and folder < between <= path { is_inside(between, folder) }
 }
@@ -27,45 +23,10 @@ proof fn next_path_is_a_file(files: [Names], done: [Names], path: Names) {
     are_files_among(files + [path], done + [path])
   }
 
-  prove every each in done { not is_inside(each, path) } by { folder_comes_first(path, each) }
-
-  if files.last() is some(previous) {
-    prove every at in 0..files.size - 1 { not is_inside(path, files[at]) } by {
-      contents_follow_their_folder(files[at], previous, path)
-    }
-
-    prove every at in 0..files.size - 1 { files[at] < path } by {
-      order_is_transitive(files[at], previous, path)
-    }
-
-    if previous.is_prefix_of(path) {
-      prove previous == path or is_inside(path, previous)
-      path_is_added(files[..files.size - 1], done, path)
-    } else {
-      prove previous < path
-      path_is_added(files, done, path)
-    }
-  } else {
-    path_is_added(files, done, path)
+  // If the path were inside an earlier file, the latest one would be too.
+  prove every at in 0..files.size - 1 { not is_inside(path, files[at]) } by {
+    contents_follow_their_folder(files[at], files[files.size - 1], path)
   }
-}
-
-proof fn order_is_transitive(first: Names, second: Names, third: Names) {
-  claim if first < second <= third { first < third }
-}
-
-proof fn path_is_added(kept: [Names], done: [Names], path: Names) {
-  require is_ascending(kept)
-  require every file in kept {
-    is_file_among(done, file) and file < path and not is_inside(path, file)
-  }
-
-  require every each in done { not is_inside(each, path) }
-  require every each in done {
-    if is_file_among(done, each) { kept.has(each) or each == path or is_inside(path, each) }
-  }
-
-  claim are_files_among(kept + [path], done + [path])
 }
 
 proof fn order_is_ignored(files: [Names], sorted: [Names], paths: [Names]) {
