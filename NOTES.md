@@ -25,14 +25,17 @@ SPEC.md leaves these open. Each has the answer that the program uses today.
    to them.
 6. A rule is listed as dead exactly when it decides no file, so deleting it changes no file's owners.
 7. Input that can't be read or understood stops the run. It never gives a report with parts missing.
+8. A check exits with 0 only if there are files, and every one has an active reviewer.
 
 ## Other rules
 - Hidden files count, and anything named .git doesn't. A link counts as one file and isn't followed.
   An empty folder is never a gap.
 - A tree with no files is refused, so that a wrong folder or an empty pipe can't pass.
 - A list of files is split at NUL bytes if it has any, and otherwise into lines. A quoted line, an
-  absolute path and a path with `..` are refused. A path is a folder, and isn't counted, if any
-  entry spells it with `/` or `/.` at the end, or is inside it, even an entry that isn't counted itself.
+  absolute path and a path with `..` are refused. A path is a folder, and isn't counted, if an entry
+  spells it with `/` or `/.` at the end, or if any entry is inside it, even a folder or git's data.
+- A line ends with LF or CR LF, and a byte-order mark is passed over. The rules and the roster have
+  to be UTF-8.
 - Paths are compared exactly. Names of people and teams ignore case, and are printed in lower case.
 - A name has one `@`, with something after it, and no space, control character or any of `,;:#\`.
 - A roster that gives a name two roles, such as active and departed, is refused. Teams may contain

@@ -32,11 +32,12 @@ A folder is read as it is on disk, with any build output. To check only what git
 
     git -C example/repo ls-files -z | out/unowned --files-from - --rules example/owners --roster example/roster
 
-A million files under 5,000 rules take about 5 seconds and 420 MB.
+A million files under 5,000 rules take about 5 seconds and 450 MB.
 
 ## The ownership file
 Each line has a pattern and then its owners, as in GitHub's CODEOWNERS. The last rule that matches a
-file alone decides its owners, even if it names none. `#` begins a comment.
+file alone decides its owners, even if it names none. A `#` at the start of a word begins a
+comment.
 
 | Pattern | Covers |
 |-|-|
@@ -59,7 +60,20 @@ any order, and a team may take several. If someone has two names, make one a tea
 in `team ana@acme.example @ana`, so that they count as one person.
 
 ## What's proved
-These hold in every run that finishes, for the tree, the rules and the roster as they were read:
+These hold in every run that finishes. The first group is about reading the inputs:
+- Of the entries that a walk or a list gives, each file is kept once, and no folder or git data is
+  kept. An entry of a list is refused just if it's a quoted line, is absolute or has `..` in it.
+- The rules and the roster come from the files that were named for them. Each line is split into
+  words and a comment as described above, and keeps its number.
+- Each line of the ownership file that has words is one rule, in order, with that line's pattern
+  and owners. The file is refused just if a pattern is, or an owner isn't a name.
+- A pattern covers the files that the table above says, except that a pattern with `?` is proved
+  only on ASCII paths. So `/docs` covers all that's in docs, and nothing in docs2 or src/docs.
+- A name is active, departed, a team or in a team just if a line of the roster says so. Somebody
+  who's marked as departed never reviews. The roster is refused just if it has a malformed line or
+  gives a name two roles.
+
+The second is about the answer:
 - The last rule that matches a file decides it, and a file that no rule matches is unowned.
 - A rule's reviewers are exactly the active people that its owners lead to, through teams nested to
   any depth. A file is unowned if there are none, and depends on one person if there's just one.
@@ -68,13 +82,22 @@ These hold in every run that finishes, for the tree, the rules and the roster as
   No folder is called unowned while somebody answers for a file in it.
 - Each rule is rightly said to win, to match nothing or to be overridden, and by which rules.
   Deleting a rule that matches nothing or never wins changes no file's owners.
+- The report's first line gives the true number of unowned files, and the gaps that were found add
+  up to it.
+- Once the output is written, the exit code is 1 if a file is unowned, and 0 if none is. Apart from
+  `--help`, nothing else gives 0, not even an empty tree. If reading the inputs fails, there's no
+  report and the code is 2. It's also 2 if the report can't be written.
 
 ## What's only tested
-- Listing the tree, and reading the rules, the roster and a list of files.
-- What a pattern's text means, and whether a wildcard fits one name. Matching the parsed pattern
-  along a whole path is proved.
-- The printed report with its totals and reasons, the names that aren't in the roster,
-  `--each-file` and the exit code. The first four sections of the report are also compared with an
-  independent model, on generated trees, rules and rosters.
+- Walking the folder, including that an unreadable subfolder stops the run, and cutting a list into
+  entries. The proofs begin with the entries that these hand over.
+- Which words are names, and that names ignore case. The proofs use the program's own test for a
+  name, and the library's folding of case.
+- `?` against a name that isn't ASCII, and just which backslashes get a pattern refused.
+- The report after its first line, `--each-file`, the command line and the error messages.
+
+The whole report, `--each-file` and the exit code are compared with an independent model, on
+generated trees, rules and rosters. Lists of files and short patterns have models of their own, and
+test/git.sh compares about 300 patterns with git's reading of them.
 
 Indexes and arithmetic that the compiler can't prove safe are checked at run time.
