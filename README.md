@@ -84,9 +84,9 @@ The second is about the answer:
   Deleting a rule that matches nothing or never wins changes no file's owners.
 - The report's first line gives the true number of unowned files, and the gaps that were found add
   up to it.
-- Once the output is written, the exit code is 1 if a file is unowned, and 0 if none is. Apart from
-  `--help`, nothing else gives 0, not even an empty tree. If reading the inputs fails, there's no
-  report and the code is 2. It's also 2 if the report can't be written.
+- Once the command line is accepted, the exit code is 1 if a file is unowned, and 0 if none is. If
+  reading the inputs fails, there's no report and the code is 2. It's also 2 if the report can't be
+  written. An empty tree never gives 0.
 
 ## What's only tested
 - Walking the folder, including that an unreadable subfolder stops the run, and cutting a list into

@@ -148,6 +148,10 @@ fn run(options: Options) -> u8 {
 }
 
 fn main() -> u8 {
+  // Unless the command line is refused, the inputs are read, and if they can be, there's a report.
+  claim cli.report called or read_inputs called
+  claim after read_inputs(_) returned _ { io.write_stdout called }
+
   // A CI job passes only if every file has an active reviewer, or if it only asked for help.
   claim if result == 0 {
     cli.report returned 0

@@ -69,7 +69,11 @@ pub fn files_among(take paths: List<Names>) -> List<Names> {
 
 // Reads paths that end in NUL bytes, as `git ls-files -z` prints them, or else one on each line.
 pub fn parse_list(bytes: [u8]) -> List<Names> {
-  claim if succeeds { are_distinct_files(result) }
+  claim if succeeds {
+    are_distinct_files(result) and any parse_entries returned files { result == files }
+  }
+
+  claim if fails { parse_entries failed _ }
 
   text = system.decode_file_name(bytes)
   is_by_lines = not bytes.has(0)
