@@ -132,6 +132,15 @@ test "the tree has to be given in just one way" with scenarios {
   })
 }
 
+test "an input that's named twice is refused, so that neither file is ignored" with scenarios {
+  with_repo(["a"], "* @all", () => {
+    write_file("list", "a")
+    option = each("--files-from", "--rules", "--roster")
+    expect run_command("{option} first --files-from list {inputs}")
+      == failure("{option} was given twice (see --help)")
+  })
+}
+
 test "only an unowned file makes the exit code 1" with scenarios {
   with_repo(["a", "b"], "a @bo\n* @ana\n/gone @bo", () => {
     expect run_command("repo {inputs}").exit_code == 0
