@@ -28,6 +28,7 @@ SPEC.md leaves these open. Each has the answer that the program uses today.
 8. A check exits with 0 only if there are files, and every one has an active reviewer.
 
 ## Other rules
+- An option that's given twice is refused, since one of its files would be ignored.
 - Hidden files count, and anything named .git doesn't. A link counts as one file and isn't followed.
   An empty folder is never a gap.
 - A tree with no files is refused, so that a wrong folder or an empty pipe can't pass.

@@ -168,7 +168,7 @@ fn main() -> u8 {
   claim if read_inputs failed _ { result == 2 and io.write_stdout never called }
   claim if io.write_stdout failed _ { result == 2 }
 
-  options = cli.read<Options>("unowned") catch e { return cli.report(e) }
+  options = cli.read<Options>("unowned", reject_repeats: true) catch e { return cli.report(e) }
   run(options) catch e {
     match e {
       Failure(failure) => io.report(exit_failed, "unowned: {system.unquoted_line(failure.message)}")
