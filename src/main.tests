@@ -217,3 +217,14 @@ test "rules or a roster that aren't UTF-8 give no report" with scenarios {
     expect outcome.exit_code == 2 and outcome.stdout == "" and outcome.stderr.contains(name)
   })
 }
+
+test "a CR by itself can't hide a rule, a departure or a file" with scenarios {
+  with_repo(["a", "b"], "* @all\n# Old code\r/b @bo\r", () => {
+    advice = "a line has to end with LF or CR LF, and not with CR alone"
+    expect run_command("repo {inputs}") == failure("owners:2: {advice}")
+    write_file("owners", "* @all\n/b @bo")
+    expect run_command("--files-from - {inputs}", input: "a\rb\r") == failure("-:1: {advice}")
+    write_file("roster", "active @bo # for now\rdeparted @bo\r")
+    expect run_command("repo {inputs}") == failure("roster:1: {advice}")
+  })
+}
