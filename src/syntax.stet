@@ -26,7 +26,10 @@ spec fn are_lines_of(found: [Line], written: [Str]) -> Bool {
 }
 
 pub fn lines(text: Str) -> List<Line> {
-  claim are_lines_of(result, without_mark(text).lines())
+  claim if succeeds { are_lines_of(result, without_mark(text).lines()) }
+
+  // What an editor shows as two lines is never read as one, where a comment could hide the second.
+  claim fails == any line in without_mark(text).lines() { line.has('\r') }
 
   written = without_mark(text).lines()
   var found = List<Line>()

@@ -82,7 +82,9 @@ pub fn parse_list(bytes: [u8]) -> List<Names> {
 }
 
 spec fn is_refused(entry: Str, is_by_lines: Bool) -> Bool {
-  is_by_lines and entry.starts_with("\"") or entry.starts_with("/") or entry.parts('/').has("..")
+  is_by_lines and (entry.starts_with("\"") or entry.has('\r'))
+    or entry.starts_with("/")
+    or entry.parts('/').has("..")
 }
 
 fn parse_entries(entries: [Str], is_by_lines: Bool) -> List<Names> {
