@@ -35,8 +35,8 @@ SPEC.md leaves these open. Each has the answer that the program uses today.
 - A list of files is split at NUL bytes if it has any, and otherwise into lines. A quoted line, an
   absolute path and a path with `..` are refused. A path is a folder, and isn't counted, if an entry
   spells it with `/` or `/.` at the end, or if any entry is inside it, even a folder or git's data.
-- A line ends with LF or CR LF, and a byte-order mark is passed over. The rules and the roster have
-  to be UTF-8.
+- A line ends with LF or CR LF, and any other CR is refused, even in a comment. A byte-order mark
+  before the first line is passed over. The rules and the roster have to be UTF-8.
 - Paths are compared exactly. Names of people and teams ignore case, and are printed in lower case.
 - A name has one `@`, with something after it, and no space, control character or any of `,;:#\`.
 - A roster that gives a name two roles, such as active and departed, is refused. Teams may contain

@@ -15,14 +15,18 @@ table Entry.description(self) -> Str {
 }
 
 pub fn parse(text: Str) -> Roster {
-  spec written = syntax.lines(text)
-  claim if succeeds { result.is_read_from(written) }
+  claim if succeeds {
+    syntax.lines(text) returns written and result.is_read_from(written)
+  }
+
   claim succeeds
-    == ((every line in written { is_well_formed(line) }) and not has_contradiction(written))
+    == (syntax.lines(text) returns written
+      and (every line in written { is_well_formed(line) })
+      and not has_contradiction(written))
 
   // Somebody who is marked as departed never reviews, whatever teams they're still in.
   claim if succeeds {
-    every name: Name {
+    syntax.lines(text) returns written and every name: Name {
       every owners: List<Name> {
         if is_given(written, name, :departed) { not result.is_reviewer(owners, name) }
       }

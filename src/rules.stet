@@ -13,16 +13,17 @@ spec fn Rule.is_read_from(self, line: Line) -> Bool {
 }
 
 pub fn parse(text: Str) -> List<Rule> {
-  spec lines = syntax.lines(text)
-
   // Every line that has words is one rule, so none is skipped, moved or given other owners.
   claim if succeeds {
-    result.size == lines.size and every at, rule in result { rule.is_read_from(lines[at]) }
+    syntax.lines(text) returns lines
+      and result.size == lines.size
+      and every at, rule in result { rule.is_read_from(lines[at]) }
   }
 
-  claim succeeds == every line in lines {
-    pattern.parse(line.words[0]) succeeds and line.has_only_names_from(1)
-  }
+  claim succeeds
+    == (syntax.lines(text) returns lines and every line in lines {
+      pattern.parse(line.words[0]) succeeds and line.has_only_names_from(1)
+    })
 
   syntax.lines(text).map(line => Rule {
     line: line.number,

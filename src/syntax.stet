@@ -12,6 +12,15 @@ pub type Name = Text
 // Some editors begin a file with a byte-order mark.
 pub fn without_mark(text: Str) -> Str { text.trim_prefix("\u{feff}") }
 
+pub fn check_line_end(line: Str, number: Int) {
+  if line.has('\r') {
+    fail Mistake {
+      line: number,
+      message: "a line has to end with LF or CR LF, and not with CR alone",
+    }
+  }
+}
+
 // Whether `found` has each of the text's lines that has words, in order, and nothing else.
 spec fn are_lines_of(found: [Line], written: [Str]) -> Bool {
   (every line in found {
@@ -34,6 +43,7 @@ pub fn lines(text: Str) -> List<Line> {
   written = without_mark(text).lines()
   var found = List<Line>()
   for index, line in written {
+    check_line_end(line, index + 1)
     words = split_words(line)
     if not words.is_empty() { found.push(Line { number: index + 1, words }) }
   }

@@ -110,6 +110,7 @@ fn parse_entries(entries: [Str], is_by_lines: Bool) -> List<Names> {
     }
 
     line = index + 1
+    if is_by_lines { syntax.check_line_end(entry, line) }
     if is_by_lines and entry.starts_with("\"") {
       fail Mistake { line, message: "the path is quoted (use git ls-files -z)" }
     }
