@@ -45,3 +45,8 @@ test "a roster that contradicts itself or can't be understood is refused" {
 
   expect parse(each("left @bo", "team", "departed @bo, @cy")) fails Mistake { line: 1, .. }
 }
+
+test "an invisible character can't undo a departure, or make one person two" {
+  text = "active @bo\n{each("departed", "active")} @bo\u{200b}"
+  expect parse(text) fails Mistake { line: 2, .. }
+}
