@@ -156,3 +156,17 @@ test "these are the only ASCII characters that a name can't have" {
   c = Char(u8(code))
   expect is_name("@a{c}b") == (32 < code < 127 and not `@,;:#\`.chars.any(other => other == c))
 }
+
+test "every character of a name can be seen, and any script's letters will do" {
+  for code in 128..0x110000 {
+    c = Char.of(u32(code)) else continue
+    is_accent = unicode.category(c).label.starts_with("M")
+    is_wanted = is_accent or unicode.is_letter(c) or unicode.is_digit(c)
+    is_blank = c.is_space() or unicode.char_width(c) == 0 and not is_wanted
+    if is_blank or unicode.is_default_ignorable(c) or c.is_unsafe_to_print() {
+      expect (code, is_name("@a{c}")) == (code, false)
+    } else if is_wanted {
+      expect (code, is_name("@a{c}")) == (code, true)
+    }
+  }
+}
