@@ -38,7 +38,8 @@ SPEC.md leaves these open. Each has the answer that the program uses today.
 - A line ends with LF or CR LF, and any other CR is refused, even in a comment. A byte-order mark
   before the first line is passed over. The rules and the roster have to be UTF-8.
 - Paths are compared exactly. Names of people and teams ignore case, and are printed in lower case.
-- A name has one `@`, with something after it, and no space, control character or any of `,;:#\`.
+- A name has one `@`, with something after it, and none of `,;:#\`. All of its characters have to be
+  visible, so a space of any kind, even of zero width, is refused.
 - A roster that gives a name two roles, such as active and departed, is refused. Teams may contain
   each other.
 - Brackets in a pattern are literal. A leading `!`, a `//` and a backslash at the end of a name are

@@ -128,9 +128,11 @@ pub fn Line.names_from(self, first: Size) -> List<Name> {
 }
 
 // Punctuation is refused, or `departed @bo, @cy` would mark "@bo," and leave @bo as they were.
+// An invisible character would do the same.
 fn is_name(word: Str) -> Bool {
   word.count("@") == 1 and not word.ends_with("@") and word.chars.all(c => {
-    c is not ',' | ';' | ':' | '#' | '\\' and not c.is_space() and not c.is_unsafe_to_print()
+    is_visible = c != ' ' and unicode.is_printable(c) and not unicode.is_default_ignorable(c)
+    is_visible and c is not ',' | ';' | ':' | '#' | '\\'
   })
 }
 
