@@ -24,6 +24,12 @@ test "a path that's quoted or outside the tree is refused" {
   expect parse_list("a\n{path}") fails Mistake { line: 2, .. }
 }
 
+test "a list that's cut short or is in UTF-16 isn't read as other files" {
+  expect parse_list("src/a.c\0leg") fails Mistake { line: 2, .. }
+  expect parse_list(concat([[0xff, 0xfe], "t\0o\0p\0\n\0"])) fails Mistake { line: 1, .. }
+  expect parse_list(concat([[0xfe, 0xff], "\0t\0o\0p\0\n"])) fails Mistake { line: 1, .. }
+}
+
 expect is_git_data("vendor/lib/.git")
 expect not is_git_data(".github/CODEOWNERS")
 
