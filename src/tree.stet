@@ -67,13 +67,29 @@ pub fn files_among(take paths: List<Names>) -> List<Names> {
   files
 }
 
+// The list has NUL bytes, but they aren't the ends of whole paths.
+spec fn is_damaged(bytes: [u8]) -> Bool {
+  bytes.has(0) and (bytes.last() != 0 or bytes is [0xff, 0xfe, ..] | [0xfe, 0xff, ..])
+}
+
 // Reads paths that end in NUL bytes, as `git ls-files -z` prints them, or else one on each line.
 pub fn parse_list(bytes: [u8]) -> List<Names> {
+  spec whole = system.decode_file_name(bytes)
+
+  // Every entry of the list is handed on, and nothing else.
   claim if succeeds {
-    are_distinct_files(result) and any parse_entries returned files { result == files }
+    are_distinct_files(result) and any parse_entries(given, by_lines) returned files {
+      result == files
+        and by_lines == not bytes.has(0)
+        and if by_lines {
+          given == syntax.without_mark(whole).lines()
+        } else {
+          given == whole.parts(0)
+        }
+    }
   }
 
-  claim if fails { parse_entries failed _ }
+  claim fails == (is_damaged(bytes) or parse_entries failed _)
 
   text = system.decode_file_name(bytes)
   is_by_lines = not bytes.has(0)
