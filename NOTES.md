@@ -32,9 +32,11 @@ SPEC.md leaves these open. Each has the answer that the program uses today.
 - Hidden files count, and anything named .git doesn't. A link counts as one file and isn't followed.
   An empty folder is never a gap.
 - A tree with no files is refused, so that a wrong folder or an empty pipe can't pass.
-- A list of files is split at NUL bytes if it has any, and otherwise into lines. A quoted line, an
-  absolute path and a path with `..` are refused. A path is a folder, and isn't counted, if an entry
-  spells it with `/` or `/.` at the end, or if any entry is inside it, even a folder or git's data.
+- A list of files is split at NUL bytes if it has any, and then has to end with one. Otherwise it's
+  split into lines. A list that's marked as UTF-16, a quoted line, an absolute path and a path with
+  `..` are refused.
+- A listed path is a folder, and isn't counted, if an entry spells it with `/` or `/.` at the end, or
+  if any entry is inside it, even a folder or git's data.
 - A line ends with LF or CR LF, and any other CR is refused, even in a comment. A byte-order mark
   before the first line is passed over. The rules and the roster have to be UTF-8.
 - Paths are compared exactly. Names of people and teams ignore case, and are printed in lower case.

@@ -92,9 +92,23 @@ pub fn parse_list(bytes: [u8]) -> List<Names> {
   claim fails == (is_damaged(bytes) or parse_entries failed _)
 
   text = system.decode_file_name(bytes)
-  is_by_lines = not bytes.has(0)
-  entries = if is_by_lines { syntax.without_mark(text).lines() } else { text.split('\0').list() }
-  parse_entries(entries, is_by_lines)
+  if not bytes.has(0) {
+    return parse_entries(syntax.without_mark(text).lines(), is_by_lines: true)
+  }
+
+  if bytes is [0xff, 0xfe, ..] | [0xfe, 0xff, ..] {
+    fail Mistake { line: 1, message: "the list is in UTF-16 (save it as UTF-8)" }
+  }
+
+  entries = text.split('\0').list()
+  if bytes.last() != 0 {
+    fail Mistake {
+      line: entries.size,
+      message: "the last path has no NUL after it (was the list cut short?)",
+    }
+  }
+
+  parse_entries(entries, is_by_lines: false)
 }
 
 spec fn is_refused(entry: Str, is_by_lines: Bool) -> Bool {

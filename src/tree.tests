@@ -15,7 +15,7 @@ test "an entry is a folder even if all that's inside it is a folder or git's own
 
 test "between NUL bytes, a name may hold anything" {
   expect listed("\"a\"\0b\nc\0") == ["\"a\"", "b\nc"]
-  expect listed("a\0b\nc") == ["a", "b\nc"]
+  expect listed("a\0b\nc\0") == ["a", "b\nc"]
   expect parse_list([0xfe, 0, 0xff, 0]).size == 2
 }
 
