@@ -1,3 +1,5 @@
+import tasks
+
 // Each area that has the wanted standing, with its number of files.
 fn areas_of(wanted: Standing, files: [(Str, Standing)]) -> Text {
   roll_up(files.map(file => tree.split_path(file.0)), files.map(file => file.1))
@@ -36,3 +38,13 @@ test "a folder depends on one person only if it's the same person throughout" {
 }
 
 expect areas_of(:unowned, []) == ""
+
+// Anybody who can add a file can add one of these, since its path is under 4,096 bytes.
+test "a few deep paths don't use up the memory" {
+  paths = List.filled_by(4, top => "{top}/{"a/".repeat(2000)}x")
+  found = tasks.isolated(limits: tasks.Limits { memory: 16 << 20 }, () => {
+    areas_of(:unowned, paths.map(path => (path[..], Standing.unowned)))
+  })
+
+  expect found == "/=4"
+}
