@@ -1,3 +1,4 @@
+import tasks
 import ./report_model { File, Layout, ModelRule, World, without_padding }
 import ./rules
 import ./tree
@@ -33,4 +34,31 @@ test "a name that's used in many places has the first ten listed" {
 
   inputs = inputs_of(world, [:top], Layout {})
   expect without_padding(findings(inputs, Audit(inputs))) == world.expected_report([:top])
+}
+
+// Each input is under 100 KB, and memory that grew as its square would be far over the limit.
+test "stretching the tree, the rules or the roster takes little memory" {
+  count = 2000
+  chain = List.filled_by(count, at => "team @t{at} @t{at + 1}\n").join("")
+  staff = List.filled_by(count / 2, at => "somebody.{at}@acme.example").join(" ")
+  (list, rules_text, roster_text): (Text, Text, Text) = match each(0..4) {
+    0 => ("{"a/".repeat(count)}x\n{"a/".repeat(count)}y", "x @ana", "active @ana")
+    1 => ("a/x", "{"**/a/".repeat(count)} @ana", "active @ana")
+    2 => ("x", "* @t0", chain)
+    else => ("x", "* @all\n".repeat(count), "active {staff}\nteam @all {staff}")
+  }
+
+  listed = tasks.isolated(limits: tasks.Limits { memory: 8 << 20 }, () => {
+    inputs = Inputs {
+      files: tree.parse_list(list),
+      rules: rules.parse(rules_text),
+      roster: roster.parse(roster_text),
+    }
+
+    found = Audit(inputs)
+    _ = findings(inputs, found)
+    each_file(inputs, found).lines().size
+  })
+
+  expect listed == list.lines().size
 }
