@@ -87,7 +87,7 @@ pub fn roll_up(files: [Names], standings: [Standing]) -> Map<Area, List<Int>> {
 type Folder { first_file: Int, is_mixed: Bool }
 
 spec fn is_surveyed(
-  folders: Map<Names, Folder>,
+  folders: Map<[Text], Folder>,
   path: [Text],
   file: Int,
   standings: [Standing],
@@ -97,7 +97,7 @@ spec fn is_surveyed(
 }
 
 spec fn is_survey(
-  folders: Map<Names, Folder>,
+  folders: Map<[Text], Folder>,
   files: [Names],
   standings: [Standing],
   count: Int,
@@ -116,11 +116,12 @@ spec fn is_survey(
     }
 }
 
-fn survey_folders(files: [Names], standings: [Standing]) -> Map<Names, Folder> {
+// The keys borrow from `files`, since copies would take memory as the square of a path's depth.
+fn survey_folders(files: [Names], standings: [Standing]) -> Map<[Text], Folder> {
   proved require files.size == standings.size
   claim is_survey(result, files, standings, files.size)
 
-  var folders = Map<Names, Folder>()
+  var folders = Map<[Text], Folder>()
   for file, names in files {
     invariant is_survey(folders, files, standings, file)
 
@@ -137,7 +138,7 @@ fn survey_folders(files: [Names], standings: [Standing]) -> Map<Names, Folder> {
   folders
 }
 
-fn home(file: Int, files: [Names], standings: [Standing], folders: Map<Names, Folder>) -> Area {
+fn home(file: Int, files: [Names], standings: [Standing], folders: Map<[Text], Folder>) -> Area {
   proved require 0 <= file < files.size == standings.size
   proved require is_survey(folders, files, standings, files.size)
   claim is_home(result, file, files, standings)

@@ -37,20 +37,25 @@ pub fn findings(inputs: Inputs, found: Audit) -> Text {
 
 // One row for each file, with the rule that decides it and the people who really answer for it.
 pub fn each_file(inputs: Inputs, found: Audit) -> Text {
-  people = inputs.rules.map(rule => inputs.roster.reviewers(rule.owners).keys().sorted().join(" "))
+  var people_by_rule = Map<Int, Text>()
   var rows = List<Row>()
   for file, names in inputs.files {
     path = "/" + names.join("/")
     rows.push(match found.winners[file] {
       none => [path, "no rule", "nobody"]
       some(rule) => {
-        reviewers = if people[rule].is_empty() { "nobody" } else { people[rule][..] }
-        [path, "line {inputs.rules[rule].line}", reviewers]
+        people = people_by_rule.get_or_insert_by(rule, () => reviewer_list(inputs, rule))
+        [path, "line {inputs.rules[rule].line}", people]
       }
     })
   }
 
   unicode.format_table(rows, [])
+}
+
+fn reviewer_list(inputs: Inputs, rule: Int) -> Text {
+  people = inputs.roster.reviewers(inputs.rules[rule].owners)
+  if people.is_empty() { "nobody" } else { people.keys().sorted().join(" ") }
 }
 
 fn section(title: Str, total: Str, rows: [Row], alignments: [Align]) -> Text {
