@@ -101,9 +101,35 @@ fn read_inputs(options: Options) -> Inputs {
     }
   }
 
-  claim if succeeds {
-    (any tree.parse_list returned files { result.files == files })
-      or any files_in returned files { result.files == files }
+  // The files come from a walk of the folder that was named, or from the whole list.
+  claim if succeeds and options.folder is some(folder) {
+    any io.walk(top, _, _) returned walked {
+      top == folder.path() and any files_in(entries) returned files {
+        identical(entries, walked) and result.files == files
+      }
+    }
+  }
+
+  claim if succeeds and options.files_from is some(list) {
+    (any io.reader_or_stdin(path) returned _ { path == list.path() })
+      and any io.Reader.read_all returned whole {
+        any tree.parse_list(bytes) returned files { bytes == whole and result.files == files }
+      }
+  }
+
+  // Inputs that can be read and understood are never refused, unless the tree is empty.
+  claim if fails {
+    io.read_text failed _
+      or io.walk failed _
+      or io.reader_or_stdin failed _
+      or io.Reader.read_all failed _
+      or (any io.read_text(path, _) returned text {
+        path == options.rules.path() and rules.parse(text) fails
+          or path == options.roster.path() and roster.parse(text) fails
+      })
+      or tree.parse_list failed _
+      or (any tree.parse_list returned files { files.is_empty() })
+      or any files_in returned files { files.is_empty() }
   }
 
   inputs = Inputs {

@@ -10,7 +10,11 @@ pub data Mistake { line: Int, message: Text }
 pub type Name = Text
 
 // Some editors begin a file with a byte-order mark.
-pub fn without_mark(text: Str) -> Str { text.trim_prefix("\u{feff}") }
+pub fn without_mark(text: Str) -> Str {
+  claim text == result or text.bytes == "\u{feff}".bytes + result
+
+  text.trim_prefix("\u{feff}")
+}
 
 pub fn check_line_end(line: Str, number: Int) {
   if line.has('\r') {
