@@ -164,10 +164,6 @@ fn judge(inputs: Inputs, each_file: Bool) -> (Text, u8) {
 }
 
 fn run(options: Options) -> u8 {
-  claim if succeeds {
-    any judge returned outcome { io.printed() == outcome.0.bytes }
-  }
-
   (text, exit_code) = judge(read_inputs(options), options.each_file)
   io.write_stdout(text)
   exit_code
@@ -187,6 +183,17 @@ fn main() -> u8 {
   claim if read_inputs returned _ and io.write_stdout returned _ {
     every read_inputs returned inputs {
       result == if has_gap(inputs) { 1 } else { 0 }
+    }
+  }
+
+  // All that's printed is the answer for the inputs that were read, in the form that was asked for.
+  claim if result != 2 and cli.report never called {
+    any read_inputs(asked) returned inputs {
+      any judge(judged, each_file) returned outcome {
+        identical(judged, inputs)
+          and each_file == asked.each_file
+          and io.printed() == outcome.0.bytes
+      }
     }
   }
 
