@@ -175,6 +175,21 @@ test "a tree that's missing, empty or partly unreadable gives no report" with sc
   })
 }
 
+test "whichever read fails, the report is whole or there's none" with scenarios {
+  with_repo(["a", "b/c", "b/d/e"], "* @all\ne @bo", () => {
+    write_file("list", "a\nb/c\nb/d/e\n")
+    command = "{each("repo", "--files-from list")} {inputs}"
+    whole = run_command(command)
+    expect whole.exit_code == 1
+
+    // A program that's killed doesn't choose its exit code.
+    simulate(except: [:crash, :power_loss], () => {
+      outcome = run_command(command)
+      expect outcome == whole or outcome.exit_code == 2 and outcome.stdout == ""
+    })
+  })
+}
+
 test "a mistake in the rules or the roster is reported with its line" with scenarios {
   with_repo(["a"], "* @all\na//b @ana", () => {
     expect run_command("repo {inputs}")
