@@ -6,10 +6,16 @@ SPEC.md leaves these open. Each has the answer that the program uses today.
 - **Is a name that the roster doesn't list a reviewer?** No. It counts as nobody and the report
   names it, since a false alarm does less harm than a hidden gap.
 - **Which dialect is the ownership file in?** GitHub's CODEOWNERS, where the last matching rule
-  decides. GitLab's sections, which let several rules decide at once, aren't understood.
+  decides. GitLab's sections, which let several rules decide at once, aren't understood. A heading
+  such as `[Docs]` is reported as a rule that matches nothing. It could be refused instead.
 - **Does `docs/**/` cover the files directly in docs?** Yes, since `**` may stand for no folders. In
   a gitignore file it covers only the subfolders, and GitHub's answer couldn't be checked here. The
   other difference from git is GitHub's own: `docs/*` stops short of subfolders.
+- **Should a misspelled departure be reported?** It isn't. With `active @bo`,
+  a line `departed @bo.` or `departed "@bo"` is about somebody else, and Bo still reviews. The report
+  could list departed names that no rule or team uses.
+- **Should a pattern with an invisible character or a no-break space be refused?** It isn't, since
+  files' names can have them. One that's pasted by mistake shows as a rule that matches nothing.
 - **What is an area that depends on one person?** The highest folder in which every file has that
   person as its only active reviewer, or else a single file. It's rolled up just as a gap is.
 - **Which findings fail a run?** Only unowned files. The others are advice.
@@ -31,7 +37,9 @@ SPEC.md leaves these open. Each has the answer that the program uses today.
 - An option that's given twice is refused, since one of its files would be ignored.
 - Hidden files count, and anything named .git doesn't. A link counts as one file and isn't followed.
   An empty folder is never a gap.
-- A tree with no files is refused, so that a wrong folder or an empty pipe can't pass.
+- A tree with no files is refused, so that a wrong folder or an empty pipe can't pass. A list
+  that's cut short can, if it's in lines or is cut at a NUL, so use `set -o pipefail`.
+- A folder whose path is too long for the system stops a walk. A list has no such limit.
 - A list of files is split at NUL bytes if it has any, and then has to end with one. Otherwise it's
   split into lines. A list that's marked as UTF-16, a quoted line, an absolute path and a path with
   `..` are refused.
@@ -40,6 +48,7 @@ SPEC.md leaves these open. Each has the answer that the program uses today.
 - A line ends with LF or CR LF, and any other CR is refused, even in a comment. A byte-order mark
   before the first line is passed over. The rules and the roster have to be UTF-8.
 - Paths are compared exactly. Names of people and teams ignore case, and are printed in lower case.
+  Case is folded as Unicode does it, so `ß` is `ss`.
 - A name has one `@`, with something after it, and none of `,;:#\`. All of its characters have to be
   visible, so a space of any kind, even of zero width, is refused.
 - A roster that gives a name two roles, such as active and departed, is refused. Teams may contain
@@ -51,4 +60,5 @@ SPEC.md leaves these open. Each has the answer that the program uses today.
   whoever holds the most files.
 - A list of overriding lines, or of the places that use an unknown name, shows the first ten and
   counts the rest.
-- Control characters and invalid bytes in a path are printed as U+FFFD.
+- Control characters and invalid bytes in a path are printed as U+FFFD, and direction marks are
+  left out. A column is as wide as its longest entry.

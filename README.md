@@ -32,7 +32,10 @@ A folder is read as it is on disk, with any build output. To check only what git
 
     git -C example/repo ls-files -z | out/unowned --files-from - --rules example/owners --roster example/roster
 
-A million files under 5,000 rules take about 5 seconds and 450 MB.
+A million files under 5,000 rules take about 5 seconds and 450 MB, if nearly every rule names a
+folder of its own. A rule such as `*.js` is tried on every file, and each hundred of those add about
+7 seconds. Teams are expanded once for each rule, so 5,000 rules that all name a team of 10,000
+people add about 10 seconds.
 
 ## The ownership file
 Each line has a pattern and then its owners, as in GitHub's CODEOWNERS. The last rule that matches a
@@ -61,17 +64,21 @@ in `team ana@acme.example @ana`, so that they count as one person.
 
 ## What's proved
 These hold in every run that finishes. The first group is about reading the inputs:
-- Of the entries that a walk or a list gives, each file is kept once, and no folder or git data is
-  kept. An entry of a list is refused just if it's a quoted line, is absolute or has `..` in it.
+- The entries come from a walk of the folder that was named, or are all those of the list. Of them,
+  each file is kept once, and no folder or git data is kept.
+- A list with NUL bytes is refused if it doesn't end with one, or is marked as UTF-16. An entry is
+  refused just if it's absolute, has `..` in it, or is a line that's quoted or has a stray CR.
 - The rules and the roster come from the files that were named for them. Each line is split into
-  words and a comment as described above, and keeps its number.
+  words and a comment as described above, and keeps its number. A file with a stray CR is refused.
 - Each line of the ownership file that has words is one rule, in order, with that line's pattern
-  and owners. The file is refused just if a pattern is, or an owner isn't a name.
+  and owners. A line is refused just if its pattern is, or an owner isn't a name.
 - A pattern covers the files that the table above says, except that a pattern with `?` is proved
   only on ASCII paths. So `/docs` covers all that's in docs, and nothing in docs2 or src/docs.
 - A name is active, departed, a team or in a team just if a line of the roster says so. Somebody
-  who's marked as departed never reviews. The roster is refused just if it has a malformed line or
-  gives a name two roles.
+  who's marked as departed never reviews. The roster's lines are refused just if one is malformed
+  or they give a name two roles.
+- Nothing else stops the inputs being read, except an empty tree or a read that fails, as it does for
+  rules or a roster that aren't UTF-8.
 
 The second is about the answer:
 - The last rule that matches a file decides it, and a file that no rule matches is unowned.
@@ -89,8 +96,8 @@ The second is about the answer:
   written. An empty tree never gives 0.
 
 ## What's only tested
-- Walking the folder, including that an unreadable subfolder stops the run, and cutting a list into
-  entries. The proofs begin with the entries that these hand over.
+- That the walk enters every folder but git's, and that an unreadable subfolder stops the run. The
+  proofs begin with the entries that it hands over.
 - Which words are names, and that names ignore case. The proofs use the program's own test for a
   name, and the library's folding of case.
 - `?` against a name that isn't ASCII, and just which backslashes get a pattern refused.
