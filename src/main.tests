@@ -243,3 +243,30 @@ test "a CR by itself can't hide a rule, a departure or a file" with scenarios {
     expect run_command("repo {inputs}") == failure("roster:1: {advice}")
   })
 }
+
+const gitlab_advice =
+  "GitLab's sections aren't supported (if this is a path, put a backslash before it)"
+
+test "a file with a GitLab section gives no report" with scenarios {
+  with_repo(["a.rb", "auth/login.rb"], "[Security]\n/auth/ @bo\n[Backend]\n*.rb @ana @cy\n", () => {
+    expect run_command("repo {inputs}") == failure("owners:1: {gitlab_advice}")
+    write_file("owners", "* @ana @cy\n\n^[CI/CD][2] @ana # optional\n")
+    expect run_command("repo {inputs} --each-file") == failure("owners:3: {gitlab_advice}")
+    write_file("owners", "[Team #1]\n/auth/ @bo\n[Team #2]\n*.rb @ana @cy\n")
+    expect run_command("repo {inputs}") == failure("owners:1: {gitlab_advice}")
+  })
+}
+
+test "other brackets are literal" with scenarios {
+  paths = ["[id]", "a/[id].tsx", "b/[id]/page.tsx", "c/[slug]"]
+  with_repo(paths, "/[id] @ana\n[id].tsx @cy\n[id]/ @ana @cy\n\\[slug] @bo\n", () => {
+    stdout = """
+      /[id]             line 1  @ana
+      /a/[id].tsx       line 2  @cy
+      /b/[id]/page.tsx  line 3  @ana @cy
+      /c/[slug]         line 4  nobody
+      """
+    expect run_command("repo {inputs} --each-file")
+      == CommandResult { exit_code: 1, stdout: "{stdout}\n" }
+  })
+}
