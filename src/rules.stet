@@ -12,7 +12,16 @@ spec fn Rule.is_read_from(self, line: Line) -> Bool {
     and line.has_names_from(1, @owners)
 }
 
+spec fn is_bracketed(word: [u8]) -> Bool {
+  (word.starts_with("[") or word.starts_with("^[")) and word.ends_with("]")
+}
+
 pub fn parse(text: Str) -> List<Rule> {
+  // A GitLab heading is never taken for a rule, whatever follows it.
+  claim if succeeds {
+    every rule in result { not is_bracketed(rule.text) }
+  }
+
   // Every line that has words is one rule, so none is skipped, moved or given other owners.
   claim if succeeds {
     syntax.lines(text) returns lines
