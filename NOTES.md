@@ -5,9 +5,9 @@ SPEC.md leaves these open. Each has the answer that the program uses today.
 
 - **Is a name that the roster doesn't list a reviewer?** No. It counts as nobody and the report
   names it, since a false alarm does less harm than a hidden gap.
-- **Which dialect is the ownership file in?** GitHub's CODEOWNERS, where the last matching rule
-  decides. GitLab's sections, which let several rules decide at once, aren't understood. A heading
-  such as `[Docs]` is reported as a rule that matches nothing. It could be refused instead.
+- **Is `[Team #1]` a section heading, though its first word doesn't end with `]`?** Yes, since no
+  file with a heading may get a report. A line is also refused if its pattern opens with `[` or `^[`
+  and that bracket is closed later on the line, even in what would be a comment.
 - **Does `docs/**/` cover the files directly in docs?** Yes, since `**` may stand for no folders. In
   a gitignore file it covers only the subfolders, and GitHub's answer couldn't be checked here. The
   other difference from git is GitHub's own: `docs/*` stops short of subfolders.
@@ -32,6 +32,7 @@ SPEC.md leaves these open. Each has the answer that the program uses today.
 6. A rule is listed as dead exactly when it decides no file, so deleting it changes no file's owners.
 7. Input that can't be read or understood stops the run. It never gives a report with parts missing.
 8. A check exits with 0 only if there are files, and every one has an active reviewer.
+9. An ownership file with a section heading never gets a report.
 
 ## Other rules
 - An option that's given twice is refused, since one of its files would be ignored.
@@ -53,8 +54,8 @@ SPEC.md leaves these open. Each has the answer that the program uses today.
   visible, so a space of any kind, even of zero width, is refused.
 - A roster that gives a name two roles, such as active and departed, is refused. Teams may contain
   each other.
-- Brackets in a pattern are literal. A leading `!`, a `//` and a backslash at the end of a name are
-  refused. The pattern `/` covers the whole tree.
+- A leading `!` in a pattern, a `//` and a backslash at the end of a name are refused. The pattern `/`
+  covers the whole tree.
 - Dead rules are judged by the files that exist today. A rule that wins only unowned files isn't dead.
 - Gaps are in order of path. Areas that depend on one person are grouped by person, starting with
   whoever holds the most files.

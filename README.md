@@ -52,6 +52,15 @@ comment.
 
 `?` is any one character, and `\` makes the next one literal, as in `my\ notes`.
 
+GitLab's sections, each of which decides for itself, aren't supported. A pattern that begins with
+`[` or `^[` and ends with `]` is taken for a section's heading, and stops the run with exit code 2.
+So does a heading with spaces, such as `[Team #1]`. To check such a file, put each section's rules
+in a file of their own, with its default owners written out, and check those one at a time. The files
+that a section doesn't cover then show as "no rule matches".
+
+Other brackets are literal, as in `[id].tsx` and `[id]/`. For a path that looks like a heading,
+write `\[id]`, or `/[id]` if it's at the top of the tree.
+
 ## The roster
 
     active @ana @cy @eli
@@ -71,7 +80,10 @@ These hold in every run that finishes. The first group is about reading the inpu
 - The rules and the roster come from the files that were named for them. Each line is split into
   words and a comment as described above, and keeps its number. A file with a stray CR is refused.
 - Each line of the ownership file that has words is one rule, in order, with that line's pattern
-  and owners. A line is refused just if its pattern is, or an owner isn't a name.
+  and owners. A line is refused just if it's taken for a heading, its pattern is refused, or an
+  owner isn't a name.
+- A pattern that begins with `[` or `^[` and ends with `]` is always taken for a heading. One that
+  begins with neither never is.
 - A pattern covers the files that the table above says, except that a pattern with `?` is proved
   only on ASCII paths. So `/docs` covers all that's in docs, and nothing in docs2 or src/docs.
 - A name is active, departed, a team or in a team just if a line of the roster says so. Somebody
@@ -100,6 +112,7 @@ The second is about the answer:
   proofs begin with the entries that it hands over.
 - Which words are names, and that names ignore case. The proofs use the program's own test for a
   name, and the library's folding of case.
+- Telling a heading with spaces from a pattern such as `[id].tsx`.
 - `?` against a name that isn't ASCII, and just which backslashes get a pattern refused.
 - The report after its first line, `--each-file`, the command line and the error messages.
 

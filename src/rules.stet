@@ -12,8 +12,33 @@ spec fn Rule.is_read_from(self, line: Line) -> Bool {
     and line.has_names_from(1, @owners)
 }
 
-spec fn is_bracketed(word: [u8]) -> Bool {
-  (word.starts_with("[") or word.starts_with("^[")) and word.ends_with("]")
+spec fn opens_bracket(word: [u8]) -> Bool { word.starts_with("[") or word.starts_with("^[") }
+
+spec fn is_bracketed(word: [u8]) -> Bool { opens_bracket(word) and word.ends_with("]") }
+
+// Whether the line begins one of GitLab's sections, as `[Docs]` and `^[Docs][2] @ana` do.
+fn is_heading(line: Line) -> Bool {
+  claim if is_bracketed(line.words[0]) { result }
+  claim if result { opens_bracket(line.words[0]) }
+
+  word = line.words[0]
+  if not word.starts_with("[") and not word.starts_with("^[") { return false }
+
+  // A title may have spaces, and the rest of one such as `[Team #1]` would pass for a comment.
+  word.ends_with("]") or not closes_first_bracket(word) and closes_first_bracket(line.text)
+}
+
+fn closes_first_bracket(text: [u8]) -> Bool {
+  var depth = 0
+  for byte in text {
+    if byte == '[' { depth += 1 }
+    if byte == ']' {
+      if depth == 1 { return true }
+      depth -= 1
+    }
+  }
+
+  false
 }
 
 pub fn parse(text: Str) -> List<Rule> {
@@ -31,14 +56,22 @@ pub fn parse(text: Str) -> List<Rule> {
 
   claim succeeds
     == (syntax.lines(text) returns lines and every line in lines {
-      pattern.parse(line.words[0]) succeeds and line.has_only_names_from(1)
+      not is_heading(line) and pattern.parse(line.words[0]) succeeds and line.has_only_names_from(1)
     })
 
-  syntax.lines(text).map(line => Rule {
-    line: line.number,
-    text: line.words[0],
-    pattern: pattern.parse(line.words[0]) catch problem { fail line.mistake(problem.message) },
-    owners: line.names_from(1),
+  syntax.lines(text).map(line => {
+    if is_heading(line) {
+      fail line.mistake(
+        "GitLab's sections aren't supported (if this is a path, put a backslash before it)"
+      )
+    }
+
+    Rule {
+      line: line.number,
+      text: line.words[0],
+      pattern: pattern.parse(line.words[0]) catch problem { fail line.mistake(problem.message) },
+      owners: line.names_from(1),
+    }
   })
 }
 

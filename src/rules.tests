@@ -16,7 +16,7 @@ test "any heading that GitLab would read is refused as one, wherever it is" (
   end = "{each("", "[2]")}{each("", " @ana", " docs-team # [why")}"
   heading = "{start}[{title.map(piece => piece.text).join("")}]{end}"
   expect parse("{"* @ana\n".repeat(rules_before)}{heading}\n* @cy") fails Mistake { line, message }
-    and line == rules_before + 1
+    and line == Int(rules_before) + 1
     and message.contains("GitLab")
 }
 

@@ -1,8 +1,8 @@
 // What the ownership file and the roster have in common: lines of words, comments and names.
 import unicode
 
-// A line that has at least one word. `number` counts from 1.
-pub data Line { number: Int, words: List<Text> } where words.size > 0
+// A line that has at least one word. `number` counts from 1, and `text` includes any comment.
+pub data Line { number: Int, text: Text, words: List<Text> } where words.size > 0
 
 pub data Mistake { line: Int, message: Text }
 
@@ -28,7 +28,9 @@ pub fn check_line_end(line: Str, number: Int) {
 // Whether `found` has each of the text's lines that has words, in order, and nothing else.
 spec fn are_lines_of(found: [Line], written: [Str]) -> Bool {
   (every line in found {
-    1 <= line.number <= written.size and line.words == words_of(written[line.number - 1])
+    1 <= line.number <= written.size
+      and line.text == written[line.number - 1]
+      and line.words == words_of(written[line.number - 1])
   })
     and (every later in 0..found.size {
       every earlier in 0..later { found[earlier].number < found[later].number }
@@ -49,7 +51,7 @@ pub fn lines(text: Str) -> List<Line> {
   for index, line in written {
     check_line_end(line, index + 1)
     words = split_words(line)
-    if not words.is_empty() { found.push(Line { number: index + 1, words }) }
+    if not words.is_empty() { found.push(Line { number: index + 1, text: line, words }) }
   }
 
   found
@@ -144,7 +146,7 @@ pub fn Line.mistake(self, message: Str) -> Mistake { Mistake { line: @number, me
 
 test "comments, blank lines, CR LF and a byte-order mark are passed over" {
   expect lines("\u{feff}# top\r\n\r\n  c#  \t@a # why\r\n")
-    == [Line { number: 3, words: ["c#", "@a"] }]
+    == [Line { number: 3, text: "  c#  \t@a # why", words: ["c#", "@a"] }]
 }
 
 expect split_words(`my\ notes \#1 a\\ b`) == [`my\ notes`, `\#1`, `a\\`, "b"]
