@@ -270,3 +270,37 @@ test "other brackets are literal" with scenarios {
       == CommandResult { exit_code: 1, stdout: "{stdout}\n" }
   })
 }
+
+test "two stars and a slash at the end cover only what's in subfolders" with scenarios {
+  with_repo(["docs/a.md", "docs/x/b.md", "docs/x/y/c.md"], "/docs/**/ @ana @cy\n", () => {
+    stdout = """
+      Unowned: 1 of 3 files
+        /docs/a.md  1 file  no rule matches
+
+      Depends on one person: none
+
+      Rules that match nothing: none
+
+      Rules that never win: none
+
+      Names not in the roster: none
+      """
+    expect run_command("repo {inputs}") == CommandResult { exit_code: 1, stdout: "{stdout}\n" }
+  })
+}
+
+test "two stars may stand for no folders, unless they and a slash end the pattern" with scenarios {
+  paths = ["top", "docs/a.md", "docs/x/b.md", "lib/c", "src/b", "src/x/b"]
+  with_repo(paths, "**/ @ana\ndocs/**/ @cy\nlib/** @ana @cy\nsrc/**/b @cy\n", () => {
+    stdout = """
+      /docs/a.md    line 1   @ana
+      /docs/x/b.md  line 2   @cy
+      /lib/c        line 3   @ana @cy
+      /src/b        line 4   @cy
+      /src/x/b      line 4   @cy
+      /top          no rule  nobody
+      """
+    expect run_command("repo {inputs} --each-file")
+      == CommandResult { exit_code: 1, stdout: "{stdout}\n" }
+  })
+}
