@@ -1,12 +1,14 @@
 // What a pattern's text means, as README.md's table has it. Only claims use these.
 part of pattern
 
-// What has to be at the path that a pattern spells.
-type Reach = file | folder | file_or_folder
+// What has to be at the path that a pattern spells. With `subfolders`, it's a folder whose own
+// files are left out.
+type Reach = file | folder | subfolders | file_or_folder
 
 spec fn written_names(text: [u8]) -> [List<u8>] { text.parts('/').filter(name => name.size > 0) }
 
 spec fn reach_of(text: [u8]) -> Reach {
+  if text.ends_with("/") and written_names(text).last() == "**" { return :subfolders }
   if text.ends_with("/") or written_names(text).last() == "**" { return :folder }
   if written_names(text).last() == "*" { :file } else { :file_or_folder }
 }
@@ -23,6 +25,7 @@ spec fn fits(written: [List<u8>], reach: Reach, names: [Text]) -> Bool {
     return match reach {
       :file => names.size == 0
       :folder => names.size > 0
+      :subfolders => names.size > 1
       :file_or_folder => true
     }
   }
@@ -79,4 +82,13 @@ pub proof fn plain_name_covers_any_depth(name: [u8], file: [Text]) {
   claim text_covers(name, file) == any each in file { each == name }
 
   plain_name_fits_anywhere(name, file)
+}
+
+// A rule for /docs/**/ never hands its owners /docs/a.md, and misses nothing in docs' subfolders.
+pub proof fn stars_and_slash_cover_only_subfolders(text: [u8], path: [List<u8>], file: [Text]) {
+  require is_anchored(text), text.ends_with("/"), written_names(text) == path + ["**".bytes]
+  require every name in path { is_plain(name) }
+  claim text_covers(text, file) == (file.size >= path.size + 2 and file[..path.size] == path)
+
+  plain_names_and_stars_fit(path, file)
 }

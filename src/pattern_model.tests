@@ -26,11 +26,15 @@ pub fn Shape.covers(self, path: Str) -> Bool {
   names = path.split('/').list()
   is_for_folders = @has_last_slash or @globs.last() == :any_folders
   is_for_files = not @has_last_slash and @globs.last() == :any_name
+
+  // Before a last slash, `**` stands for one folder or more.
+  needs_folder = @has_last_slash and @globs.last() == :any_folders
+  globs: List<Glob> = if needs_folder { @globs + [:any_name] } else { @globs }
   last_start = if @has_first_slash or @globs.size > 1 { 0 } else { names.size }
   for start in 0..=last_start {
     for end in start..=names.size {
       is_right_kind = if end == names.size { not is_for_folders } else { not is_for_files }
-      if is_right_kind and spell(@globs, names[start..end]) { return true }
+      if is_right_kind and spell(globs, names[start..end]) { return true }
     }
   }
 

@@ -23,10 +23,9 @@ compare() {
   test "$code" -le 1
   sed -n 's|^/\(.*[^ ]\)  *line 1  *@ana$|\1|p' out | sort > ours
 
-  # The two differences are meant (see NOTES.md), so git is given its own spelling of them.
+  # GitHub's `docs/*` stops short of subfolders, so git is given its own spelling of that.
   case $1 in
     */\*) printf '%s\n!%s/\n' "$1" "$1" ;;
-    *\*\*/) printf '%s\n' "${1%/}" ;;
     *) printf '%s\n' "$1" ;;
   esac > ignore
   git -C repo ls-files --others --ignored --exclude-from="$PWD/ignore" | sort > theirs
@@ -49,6 +48,6 @@ for first in '' /; do
   done
 done
 
-for pattern in '\*' 'my\ notes' 'a/**/b' '/**/a/**/z' 'a/*/a' '**/a/b/' 'a/**.c'; do
+for pattern in '\*' 'my\ notes' 'a/**/b' '/**/a/**/z' 'a/*/a' '**/a/b/' 'a/**.c' 'a/**/**/'; do
   compare "$pattern"
 done

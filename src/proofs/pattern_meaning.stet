@@ -14,6 +14,7 @@ spec fn last_steps(reach: Reach) -> [Step] {
   match reach {
     :file => []
     :folder => [:wildcard("*", ""), :any_names]
+    :subfolders => [:wildcard("*", ""), :wildcard("*", ""), :any_names]
     :file_or_folder => [:any_names]
   }
 }
@@ -71,6 +72,7 @@ proof fn last_steps_spell_the_reach(reach: Reach, names: [Text]) {
   claim spells(last_steps(reach), names) == fits([], reach, names)
 
   if names.size > 0 { star_matches_any_name(names[0]) }
+  if names.size > 1 { star_matches_any_name(names[1]) }
 }
 
 proof fn steps_spell_the_names(steps: [Step], written: [List<u8>], reach: Reach, names: [Text]) {
@@ -138,4 +140,20 @@ proof fn plain_name_fits_anywhere(name: [u8], file: [Text]) {
 
   plain_names_fit_themselves([name], :file_or_folder, file)
   if file.size > 0 { plain_name_fits_anywhere(name, file[1..]) }
+}
+
+proof fn plain_names_and_stars_fit(path: [List<u8>], file: [Text]) {
+  require every name in path { is_plain(name) }
+  claim fits(path + ["**".bytes], :subfolders, file)
+    == (file.size >= path.size + 2 and file[..path.size] == path)
+  decreases file.size
+
+  if file.size > 0 {
+    if path.size > 0 {
+      plain_text_matches_itself(path[0], file[0])
+      plain_names_and_stars_fit(path[1..], file[1..])
+    } else {
+      plain_names_and_stars_fit(path, file[1..])
+    }
+  }
 }
