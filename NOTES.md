@@ -8,9 +8,6 @@ SPEC.md leaves these open. Each has the answer that the program uses today.
 - **Is `[Team #1]` a section heading, though its first word doesn't end with `]`?** Yes, since no
   file with a heading may get a report. A line is also refused if its pattern opens with `[` or `^[`
   and that bracket is closed later on the line, even in what would be a comment.
-- **Does `docs/**/` cover the files directly in docs?** Yes, since `**` may stand for no folders. In
-  a gitignore file it covers only the subfolders, and GitHub's answer couldn't be checked here. The
-  other difference from git is GitHub's own: `docs/*` stops short of subfolders.
 - **Should a misspelled departure be reported?** It isn't. With `active @bo`,
   a line `departed @bo.` or `departed "@bo"` is about somebody else, and Bo still reviews. The report
   could list departed names that no rule or team uses.

@@ -49,6 +49,7 @@ comment.
 | `/build`, `src/build` | the same, but only at that path from the top of the tree |
 | `docs/*` | the files directly in docs, and not those in its subfolders |
 | `docs/**/*.md` | `**` stands for any number of folders |
+| `docs/**/` | all that's in the subfolders of docs, since a `**/` at the end is one folder or more |
 
 `?` is any one character, and `\` makes the next one literal, as in `my\ notes`.
 

@@ -44,6 +44,9 @@ pub fn parse(text: Str) -> Pattern {
 
   spec middle = steps[start.size..]
 
+  // As in git, the `**` of `docs/**/` stands for one folder or more.
+  if text.ends_with("/") and names.last() == "**" { steps.push(:wildcard("*", "")) }
+
   if text.ends_with("/") or names.last() == "**" {
     // This covers what's inside a folder, and not a file of the same name.
     steps.push(:wildcard("*", ""))
