@@ -304,3 +304,45 @@ test "two stars may stand for no folders, unless they and a slash end the patter
       == CommandResult { exit_code: 1, stdout: "{stdout}\n" }
   })
 }
+
+test "a long path pushes only its own row of the report to the right" with scenarios {
+  export = "services/billing/src/main/java/com/acme/billing/export"
+  paths: List<Text> = [
+    "NOTICE",
+    "main.c",
+    "{export}/formats/Csv.java",
+    "{export}/formats/Xml.kt",
+    "{export}/Job.c",
+  ]
+  rules_text = "*.c @ana @cy\n*.java @bo\n/{export}/formats/old/ @ana\n"
+  with_repo(paths.map(path => path[..]), rules_text, () => {
+    stdout = """
+      Unowned: 3 of 5 files
+        /NOTICE                                                        1 file  no rule matches
+        /services/billing/src/main/java/com/acme/billing/export/formats/  2 files  no rule matches
+                                                                               line 2: @bo (departed)
+
+      Depends on one person: none
+
+      Rules that match nothing: 1
+        line 3  /services/billing/src/main/java/com/acme/billing/export/formats/old/
+
+      Rules that never win: none
+
+      Names not in the roster: none
+      """
+    expect run_command("repo {inputs}") == CommandResult { exit_code: 1, stdout: "{stdout}\n" }
+  })
+}
+
+test "a column of --each-file is at most 60 wide" with scenarios {
+  with_repo(["a", "b".repeat(59), "c".repeat(60)], "* @ana\n", () => {
+    stdout = """
+      /a                                                            line 1  @ana
+      /bbbbbbbbbbbbbbbbbbbbbbbbbbbbbbbbbbbbbbbbbbbbbbbbbbbbbbbbbbb  line 1  @ana
+      /cccccccccccccccccccccccccccccccccccccccccccccccccccccccccccc  line 1  @ana
+      """
+    expect run_command("repo {inputs} --each-file")
+      == CommandResult { exit_code: 0, stdout: "{stdout}\n" }
+  })
+}
