@@ -36,6 +36,48 @@ test "a name that's used in many places has the first ten listed" {
   expect without_padding(findings(inputs, Audit(inputs))) == world.expected_report([:top])
 }
 
+type LetterCount = Int where 0 <= it <= 130
+
+// Each table gets a short entry and one with `tail` after it, in a column that isn't its last.
+test "in every table, a long entry is whole and pads no other row past 60" (count: LetterCount) {
+  (letter, letter_width) = each(("x", 1), ("é", 1), ("界", 2))
+  tail = letter.repeat(count)
+  inputs = Inputs {
+    files: tree.parse_list("a\nb{tail}\nc\nd{tail}"),
+    rules: rules.parse("/c\n/d{tail}\n/c @ana @y\n/d{tail} @ana @z{tail}\n/e{tail}"),
+    roster: roster.parse("active @ana"),
+  }
+
+  gap = " ".repeat(min(2 + count * letter_width, 60) - 2)
+  found = Audit(inputs)
+  expect findings(inputs, found).trim_end() == """
+    Unowned: 2 of 4 files
+      /a{gap}  1 file  no rule matches
+      /b{tail}  1 file  no rule matches
+
+    Depends on one person: 2 of 4 files
+      /c{gap}  1 file  @ana
+      /d{tail}  1 file  @ana
+
+    Rules that match nothing: 1
+      line 5  /e{tail}
+
+    Rules that never win: 2
+      line 1  /c{gap}  overridden by line 3
+      line 2  /d{tail}  overridden by line 4
+
+    Names not in the roster: 2
+      @y{gap}  line 3
+      @z{tail}  line 4
+    """
+  expect each_file(inputs, found).trim_end() == """
+    /a{gap}  no rule  nobody
+    /b{tail}  no rule  nobody
+    /c{gap}  line 3   @ana
+    /d{tail}  line 4   @ana
+    """
+}
+
 // Each input is under 100 KB, and memory that grew as its square would be far over the limit.
 test "stretching the tree, the rules or the roster takes little memory" {
   count = 2000
