@@ -30,6 +30,7 @@ SPEC.md leaves these open. Each has the answer that the program uses today.
 7. Input that can't be read or understood stops the run. It never gives a report with parts missing.
 8. A check exits with 0 only if there are files, and every one has an active reviewer.
 9. An ownership file with a section heading never gets a report.
+10. No path or name is ever shortened, and a long one pads no other row past 60.
 
 ## Other rules
 - An option that's given twice is refused, since one of its files would be ignored.
@@ -59,4 +60,6 @@ SPEC.md leaves these open. Each has the answer that the program uses today.
 - A list of overriding lines, or of the places that use an unknown name, shows the first ten and
   counts the rest.
 - Control characters and invalid bytes in a path are printed as U+FFFD, and direction marks are
-  left out. A column is as wide as its longest entry.
+  left out.
+- A column is as wide as its longest entry, as a terminal shows it, but at most 60. A wider entry is
+  followed by the usual two spaces, and pushes only the rest of its own row to the right.

@@ -3,10 +3,9 @@
 import unicode { Align }
 import ./areas { Area }
 import ./audit { Audit, Inputs }
+import ./columns { Row }
 import ./roster { Roster }
 import ./syntax { Name }
-
-type Row = List<Text>
 
 // The report's first line, which a CI job may read.
 pub spec fn headline(unowned: Int, total: Int) -> [u8] {
@@ -50,7 +49,7 @@ pub fn each_file(inputs: Inputs, found: Audit) -> Text {
     })
   }
 
-  unicode.format_table(rows, [])
+  columns.format(rows, [])
 }
 
 fn reviewer_list(inputs: Inputs, rule: Int) -> Text {
@@ -58,13 +57,15 @@ fn reviewer_list(inputs: Inputs, rule: Int) -> Text {
   if people.is_empty() { "nobody" } else { people.keys().sorted().join(" ") }
 }
 
-fn section(title: Str, total: Str, rows: [Row], alignments: [Align]) -> Text {
-  claim result.starts_with(if rows.is_empty() { "{title}: none\n" } else { "{title}: {total}\n" })
+fn section(title: Str, total: Str, take rows: List<Row>, alignments: [Align]) -> Text {
+  claim result.starts_with(
+    if (old rows).is_empty() { "{title}: none\n" } else { "{title}: {total}\n" }
+  )
 
   if rows.is_empty() { return "{title}: none\n" }
 
   var text = "{title}: {total}\n"
-  for line in unicode.format_table(rows, alignments).lines() { text.add("  {line}\n") }
+  for line in columns.format(rows, alignments).lines() { text.add("  {line}\n") }
   text
 }
 
