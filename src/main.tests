@@ -346,3 +346,29 @@ test "a column of --each-file is at most 60 wide" with scenarios {
       == CommandResult { exit_code: 0, stdout: "{stdout}\n" }
   })
 }
+
+test "rules for kinds of file cover folders too, and take their turn among the others"
+    with scenarios {
+  paths = [
+    ".js", "a.js", "a.min.js", "ajs", "chart.js/LICENSE", "src/b.js", "src/c.JS", "src/d.css",
+  ]
+  with_repo(paths, "*.css @bo\n*.min.js @bo\n**/*.js @ana @cy\n/src/ @cy\n*.go @ana\n", () => {
+    stdout = """
+      Unowned: 1 of 8 files
+        /ajs  1 file  no rule matches
+
+      Depends on one person: 3 of 8 files
+        /src/  3 files  @cy
+
+      Rules that match nothing: 1
+        line 5  *.go
+
+      Rules that never win: 2
+        line 1  *.css     overridden by line 4
+        line 2  *.min.js  overridden by line 3
+
+      Names not in the roster: none
+      """
+    expect run_command("repo {inputs}") == CommandResult { exit_code: 1, stdout: "{stdout}\n" }
+  })
+}

@@ -37,3 +37,27 @@ Names not in the roster: none
 END
 grep '^[A-Z]' out | diff expected -
 test "$(grep -c '^  /packages/p[0-9]*/  *200 files' out)" = 1000
+
+# Rules for kinds of file take at most three times the processor time of a run without them.
+echo 'active @ana @cy' > roster
+echo '* @ana @cy' > owners
+("$PROGRAM" --files-from files --rules owners --roster roster > out && times > spent)
+limit=$(awk -F '[ms ]+' 'NR == 2 { print int(3 * (60 * ($1 + $3) + $2 + $4)) + 1 }' spent)
+
+# Adds 500 rules from a format, and expects so many rules to match nothing and never to win.
+check_kinds() {
+  awk -v format="$1" 'BEGIN {
+    print "* @ana @cy"
+    for (kind = 0; kind < 500; kind++) printf "%s" format " @ana @cy\n", kind % 2 ? "**/" : "", kind
+  }' > owners
+
+  if ! (ulimit -t "$limit" && "$PROGRAM" --files-from files --rules owners --roster roster > out); then
+    echo "500 rules like $1 failed, or took over $limit seconds"
+    exit 1
+  fi
+
+  grep -qx "Rules that match nothing: $2" out
+  grep -qx "Rules that never win: $3" out
+}
+
+check_kinds '*.kind%d' 500 none
