@@ -38,7 +38,7 @@ END
 grep '^[A-Z]' out | diff expected -
 test "$(grep -c '^  /packages/p[0-9]*/  *200 files' out)" = 1000
 
-# Rules for kinds of file take at most three times the processor time of a run without them.
+# Rules for kinds of file take at most about three times the processor time of a run without them.
 echo 'active @ana @cy' > roster
 echo '* @ana @cy' > owners
 ("$PROGRAM" --files-from files --rules owners --roster roster > out && times > spent)
@@ -61,3 +61,7 @@ check_kinds() {
 }
 
 check_kinds '*.kind%d' 500 none
+check_kinds '*.kind%d.c' 500 none
+
+# Every file fits every one of these, and the comment only takes up the format's number.
+check_kinds '*.c @ana @cy #%d' none 500
