@@ -32,10 +32,11 @@ A folder is read as it is on disk, with any build output. To check only what git
 
     git -C example/repo ls-files -z | out/unowned --files-from - --rules example/owners --roster example/roster
 
-A million files under 5,000 rules take about 5 seconds and 450 MB, if nearly every rule names a
-folder of its own. A rule such as `*.js` is tried on every file, and each hundred of those add about
-7 seconds. Teams are expanded once for each rule, so 5,000 rules that all name a team of 10,000
-people add about 10 seconds.
+A million files under 5,000 rules take about 2 seconds and 450 MB, if nearly every rule names a
+folder of its own or a kind of file. 500 rules such as `*.js` or `**/*.min.js` add next to nothing.
+Other wildcards, such as `*_test.go`, are tried on every file unless the rule also names a folder,
+and each hundred of those add 15 to 20 seconds. Teams are expanded once for each rule, so 5,000
+rules that all name a team of 10,000 people add about 10 seconds.
 
 ## The ownership file
 Each line has a pattern and then its owners, as in GitHub's CODEOWNERS. The last rule that matches a

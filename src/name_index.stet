@@ -1,20 +1,24 @@
 // Narrows down the files that a pattern has to be tried on. A large tree has thousands of rules,
-// and nearly all of them name a folder that few of its files are in.
-import ./pattern { Pattern, spells }
+// and nearly all of them name a folder that few of its files are in, or a kind of file.
+import ./pattern { Pattern, has_key, spells }
 import ./rules { Rule }
 import ./tree { Names }
 
-// `files_with` has the files whose paths contain a name, for each name that a rule spells out.
-pub type NameIndex { all_files: List<Int>, files_with: Map<Text, List<Int>> }
+// `files_with` has the files whose paths contain a key, for the key of each step of each rule.
+pub type NameIndex { all_files: List<Int>, files_with: Map<List<u8>, List<Int>> }
 
 pub spec fn NameIndex.describes(self, files: [Names]) -> Bool {
   @all_files == range_list(0, files.size) and lists_first_files(@files_with, files, files.size)
 }
 
-spec fn lists_first_files(files_with: Map<Text, List<Int>>, files: [Names], count: Int) -> Bool {
-  every name, listed in files_with {
+spec fn lists_first_files(
+  files_with: Map<List<u8>, List<Int>>,
+  files: [Names],
+  count: Int,
+) -> Bool {
+  every key, listed in files_with {
     (every file in listed { 0 <= file < files.size }) and every file in 0..min(count, files.size) {
-      if files[file].has(name) { listed.has(file) }
+      if any name in files[file] { has_key(name, key) } { listed.has(file) }
     }
   }
 }
@@ -22,27 +26,58 @@ spec fn lists_first_files(files_with: Map<Text, List<Int>>, files: [Names], coun
 pub fn NameIndex.new(rules: [Rule], files: [Names]) -> NameIndex {
   claim result.describes(files)
 
-  var files_with = Map<Text, List<Int>>()
+  var files_with = Map<List<u8>, List<Int>>(), longest = 0
   for rule in rules {
+    invariant every key, listed in files_with { key.size <= longest and listed.is_empty() }
+
     for step in rule.pattern.steps {
-      if step is :exact(name) { files_with[name] = [] }
+      invariant every key, listed in files_with { key.size <= longest and listed.is_empty() }
+
+      key = step.key() else continue
+      files_with[key] = []
+      longest = max(longest, key.size)
     }
   }
 
   for file, names in files {
     invariant lists_first_files(files_with, files, file)
+    invariant every key, _ in files_with { key.size <= longest }
 
     for at, name in names {
       invariant lists_first_files(files_with, files, file)
-      invariant every done in names[..at] {
-        if files_with.get(done) is some(listed) { listed.has(file) }
+      invariant every key, listed in files_with {
+        key.size <= longest
+          and if any done in names[..at] { has_key(done, key) } { listed.has(file) }
       }
 
-      if edit files_with.get(name) is some(listed) { listed.push(file) }
+      add_name(edit files_with, name, file, longest)
     }
   }
 
   NameIndex { all_files: List.filled_by(files.size, file => file), files_with }
+}
+
+// Lists the file under each key that the name has. Without `longest`, a name of many dots would
+// take time as the square of its size.
+fn add_name(edit files_with: Map<List<u8>, List<Int>>, name: [u8], file: Int, longest: Size) {
+  proved require every key, _ in files_with { key.size <= longest }
+  claim every key, listed in files_with {
+    (old files_with).get(key) is some(before)
+      and listed
+        == if has_key(name, key) and before.last() != file { before + [file] } else { before }
+  }
+
+  for size in 0..min(name.size, longest) + 1 {
+    invariant every key, listed in files_with {
+      is_found = key.size < size and has_key(name, key)
+      (old files_with).get(key) is some(before)
+        and listed == if is_found and before.last() != file { before + [file] } else { before }
+    }
+
+    ending = name[name.size - size..]
+    if size < name.size and ending.first() != '.' { continue }
+    if edit files_with.get(ending) is some(listed) and listed.last() != file { listed.push(file) }
+  }
 }
 
 // Whether `listed` has every file that the pattern matches. It may have others too, or repeats.
@@ -52,20 +87,22 @@ pub spec fn has_every_match(listed: [Int], wanted: Pattern, files: [Names]) -> B
   }
 }
 
-// The files that have the rarest of the pattern's exact names.
+// The files that have the rarest of the pattern's keys.
 pub fn NameIndex.candidates(self, wanted: Pattern, files: [Names]) -> [Int] {
   proved require @describes(files)
   claim has_every_match(result, wanted, files)
 
   var fewest = @all_files[..]
   for step in wanted.steps {
-    if step is :exact(name)
-        and @files_with.get(name) is some(listed)
+    if step.key() is some(key)
+        and @files_with.get(key) is some(listed)
         and listed.size < fewest.size {
       prove every names in files {
-        if spells(wanted.steps, names) { names.has(name) }
+        if spells(wanted.steps, names) {
+          any name in names { has_key(name, key) }
+        }
       } by {
-        pattern.exact_name_is_in_path(wanted.steps, names, name)
+        pattern.key_is_in_path(wanted.steps, names, step, key)
       }
 
       fewest = listed
@@ -75,9 +112,9 @@ pub fn NameIndex.candidates(self, wanted: Pattern, files: [Names]) -> [Int] {
   fewest
 }
 
-test "a pattern is tried only on the files that have its rarest name" {
-  files = ["src/a/x", "src/b/x", "src/b/y", "z"].map(path => tree.split_path(path))
-  parsed = rules.parse("/src/a/\n/src/gone/\n*.c")
+test "a pattern is tried only on the files that have its rarest key" {
+  files = ["src/a/x", "src/b/x", "src/b/y.c", "z"].map(path => tree.split_path(path))
+  parsed = rules.parse("/src/a/\n/src/gone/\n*.c\n/src/*.c\n*c")
   index = NameIndex(parsed, files)
-  expect parsed.map(rule => index.candidates(rule.pattern, files).size) == [1, 0, 4]
+  expect parsed.map(rule => index.candidates(rule.pattern, files).size) == [1, 0, 1, 1, 4]
 }

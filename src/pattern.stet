@@ -84,7 +84,8 @@ fn Step.accepts(self, name: Str) -> Bool {
 
   match self {
     :exact(wanted) => name == wanted
-    // A rule such as `*.js` meets every name in the tree, and its ending rules most out quickly.
+    // A rule such as `*_test.go` meets every name in the tree, and its ending rules most out
+    // quickly.
     :wildcard(wanted, ending) => name.ends_with(ending) and glob.matches_wildcard(wanted, name)
     :any_names => true
   }
@@ -100,6 +101,20 @@ spec fn Step.spells_name(self, name: Str) -> Bool {
         glob.matches_wildcard(wanted, name)
       }
     :any_names => true
+  }
+}
+
+// A name's keys are the name itself, and each of its endings that begins with a dot.
+pub spec fn has_key(name: [u8], key: [u8]) -> Bool {
+  name == key or key.first() == '.' and name.ends_with(key)
+}
+
+// A key that every name that fits this step has.
+pub fn Step.key(self) -> [u8]? {
+  match self {
+    :exact(name) => name.bytes
+    :wildcard(_, ending) if ending.starts_with(".") => ending.bytes
+    else => none
   }
 }
 

@@ -8,7 +8,6 @@ awk 'BEGIN {
       printf "packages/p%d/src/main/part%d/file%d_%d.c\n", package, file % 10, package, file
 }' > files
 
-# The wildcards have no exact name, so each has to be tried on every file.
 awk 'BEGIN {
   print "* @all"
   for (package = 0; package < 5000; package++) printf "/packages/p%d/src/ @team%d\n", package, package

@@ -26,11 +26,15 @@ proof fn ending_survives_a_step(steps: [Step], names: [Text]) {
   if names.size > 1 { ending_survives_a_step(steps, names[1..]) }
 }
 
-pub proof fn exact_name_is_in_path(steps: [Step], names: [Text], name: Text) {
-  claim if spells(steps, names) and steps.has(:exact(name)) { names.has(name) }
+pub proof fn key_is_in_path(steps: [Step], names: [Text], step: Step, key: [u8]) {
+  require step.key() == key
+  claim if spells(steps, names) and steps.has(step) {
+    any name in names { has_key(name, key) }
+  }
+
   decreases steps.size + names.size
 
-  if steps.size > 0 { exact_name_is_in_path(steps[1..], names, name) }
-  if names.size > 0 { exact_name_is_in_path(steps, names[1..], name) }
-  if steps.size > 0 and names.size > 0 { exact_name_is_in_path(steps[1..], names[1..], name) }
+  if steps.size > 0 { key_is_in_path(steps[1..], names, step, key) }
+  if names.size > 0 { key_is_in_path(steps, names[1..], step, key) }
+  if steps.size > 0 and names.size > 0 { key_is_in_path(steps[1..], names[1..], step, key) }
 }
