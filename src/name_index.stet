@@ -31,8 +31,6 @@ pub fn NameIndex.new(rules: [Rule], files: [Names]) -> NameIndex {
     invariant every key, listed in files_with { key.size <= longest and listed.is_empty() }
 
     for step in rule.pattern.steps {
-      invariant every key, listed in files_with { key.size <= longest and listed.is_empty() }
-
       key = step.key() else continue
       files_with[key] = []
       longest = max(longest, key.size)
@@ -40,9 +38,6 @@ pub fn NameIndex.new(rules: [Rule], files: [Names]) -> NameIndex {
   }
 
   for file, names in files {
-    invariant lists_first_files(files_with, files, file)
-    invariant every key, _ in files_with { key.size <= longest }
-
     for at, name in names {
       invariant lists_first_files(files_with, files, file)
       invariant every key, listed in files_with {

@@ -72,7 +72,6 @@ proof fn last_steps_spell_the_reach(reach: Reach, names: [Text]) {
   claim spells(last_steps(reach), names) == fits([], reach, names)
 
   if names.size > 0 { star_matches_any_name(names[0]) }
-  if names.size > 1 { star_matches_any_name(names[1]) }
 }
 
 proof fn steps_spell_the_names(steps: [Step], written: [List<u8>], reach: Reach, names: [Text]) {
