@@ -1,21 +1,9 @@
 # Notes
 
 ## Open questions
-SPEC.md leaves these open. Each has the answer that the program uses today.
-
-- **Is a name that the roster doesn't list a reviewer?** No. It counts as nobody and the report
-  names it, since a false alarm does less harm than a hidden gap.
-- **Is `[Team #1]` a section heading, though its first word doesn't end with `]`?** Yes, since no
-  file with a heading may get a report. A line is also refused if its pattern opens with `[` or `^[`
-  and that bracket is closed later on the line, even in what would be a comment.
-- **Should a misspelled departure be reported?** It isn't. With `active @bo`,
-  a line `departed @bo.` or `departed "@bo"` is about somebody else, and Bo still reviews. The report
-  could list departed names that no rule or team uses.
-- **Should a pattern with an invisible character or a no-break space be refused?** It isn't, since
-  files' names can have them. One that's pasted by mistake shows as a rule that matches nothing.
-- **What is an area that depends on one person?** The highest folder in which every file has that
-  person as its only active reviewer, or else a single file. It's rolled up just as a gap is.
-- **Which findings fail a run?** Only unowned files. The others are advice.
+- **Is `[Team #1]` a section heading, though its first word doesn't end with `]`?** It's refused as
+  one, since no file with a heading may get a report. That goes for any line whose pattern opens with
+  `[` or `^[` and leaves that bracket to be closed later on the line, even in what would be a comment.
 
 ## Rules that must always hold
 1. The last rule that matches a file alone decides its owners, even if that rule names nobody.
@@ -33,6 +21,14 @@ SPEC.md leaves these open. Each has the answer that the program uses today.
 10. No path or name is ever shortened, and a long one pads no other row past 60.
 
 ## Other rules
+- A name that the roster doesn't list counts as nobody, and the report names it.
+- Departed names that no rule or team uses aren't listed. So with `active @bo`, a misspelled
+  `departed @bo.` is about somebody else, and Bo still reviews.
+- A pattern may have an invisible character or a no-break space, since files' names can. One that's
+  pasted by mistake shows as a rule that matches nothing.
+- An area that depends on one person is the highest folder in which every file has that person as
+  its only active reviewer, or else a single file.
+- Only unowned files fail a run. The other findings are advice.
 - An option that's given twice is refused, since one of its files would be ignored.
 - Hidden files count, and anything named .git doesn't. A link counts as one file and isn't followed.
   An empty folder is never a gap.
@@ -52,8 +48,8 @@ SPEC.md leaves these open. Each has the answer that the program uses today.
   visible, so a space of any kind, even of zero width, is refused.
 - A roster that gives a name two roles, such as active and departed, is refused. Teams may contain
   each other.
-- A leading `!` in a pattern, a `//` and a backslash at the end of a name are refused. The pattern `/`
-  covers the whole tree.
+- A leading `!` in a pattern, a `//` and a backslash at the end of a name are refused. The pattern
+  `/` covers the whole tree.
 - Dead rules are judged by the files that exist today. A rule that wins only unowned files isn't dead.
 - Gaps are in order of path. Areas that depend on one person are grouped by person, starting with
   whoever holds the most files.

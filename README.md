@@ -36,7 +36,7 @@ A million files under 5,000 rules take about 2 seconds and 450 MB, if nearly eve
 folder of its own or a kind of file. 500 rules such as `*.js` or `**/*.min.js` add next to nothing.
 Other wildcards, such as `*_test.go`, are tried on every file unless the rule also names a folder,
 and each hundred of those add 15 to 20 seconds. Teams are expanded once for each rule, so 5,000
-rules that all name a team of 10,000 people add about 10 seconds.
+rules that all name a team of 10,000 people add 5 to 10 seconds.
 
 ## The ownership file
 Each line has a pattern and then its owners, as in GitHub's CODEOWNERS. The last rule that matches a
@@ -116,7 +116,9 @@ The second is about the answer:
   name, and the library's folding of case.
 - Telling a heading with spaces from a pattern such as `[id].tsx`.
 - `?` against a name that isn't ASCII, and just which backslashes get a pattern refused.
-- The report after its first line, `--each-file`, the command line and the error messages.
+- The report after its first line, `--each-file`, the widths of their columns, the command line and
+  the error messages.
+- Speed. test/large.sh times a million files with and without 500 rules such as `*.js`.
 
 The whole report, `--each-file` and the exit code are compared with an independent model, on
 generated trees, rules and rosters. Lists of files and short patterns have models of their own, and
