@@ -1,24 +1,26 @@
 # Notes
 
 ## Open questions
-- **Is `[Team #1]` a section heading, though its first word doesn't end with `]`?** It's refused as
-  one, since no file with a heading may get a report. That goes for any line whose pattern opens with
-  `[` or `^[` and leaves that bracket to be closed later on the line, even in what would be a comment.
+None.
 
 ## Rules that must always hold
 1. The last rule that matches a file alone decides its owners, even if that rule names nobody.
 2. Only active people review. A team with no active members, however deeply nested, is nobody, and
    an active member is never overlooked, however deeply nested.
 3. Every unowned file is counted exactly once, under the highest folder that is wholly unowned, or
-   else by itself.
+   else by itself, and as either accepted or not.
 4. A folder is never called unowned if somebody answers for a file in it.
 5. A file depends on one person exactly when it has one active reviewer, however many teams lead
    to them.
 6. A rule is listed as dead exactly when it decides no file, so deleting it changes no file's owners.
 7. Input that can't be read or understood stops the run. It never gives a report with parts missing.
-8. A check exits with 0 only if there are files, and every one has an active reviewer.
-9. An ownership file with a section heading never gets a report.
+8. A check exits with 0 only if there are files, and each has an active reviewer or is accepted.
+9. An ownership file or an accept file with a section heading never gets a report.
 10. No path or name is ever shortened, and a long one pads no other row past 60.
+11. No file is accepted by a line that leaves out an owner that its rule names.
+12. Accepting changes nobody's ownership.
+13. Adding the draft to the accept file makes the same check pass.
+14. Deleting all the accept lines that aren't needed changes no file's acceptance.
 
 ## Other rules
 - A name that the roster doesn't list counts as nobody, and the report names it.
@@ -28,7 +30,15 @@
   pasted by mistake shows as a rule that matches nothing.
 - An area that depends on one person is the highest folder in which every file has that person as
   its only active reviewer, or else a single file.
-- Only unowned files fail a run. The other findings are advice.
+- Only unowned files that aren't accepted fail a run. The other findings are advice.
+- A file that several lines accept is credited to the last, and the others may show as not needed.
+- With `--accept`, gaps are the same folders and files as without it. One with files of both kinds is
+  in both sections, with a count such as `2 of 5 files`, and only the reasons for that section's files.
+- A draft has its gaps in the report's order. Each has the owners that the rules of its files that
+  aren't accepted name, once each, in lower case and sorted.
+- In a draft's path, a backslash goes before each space, `*`, `?` and backslash. Each character or
+  invalid byte that the report would replace or leave out becomes `?`.
+- `--draft-accept` is refused together with `--each-file`.
 - An option that's given twice is refused, since one of its files would be ignored.
 - Hidden files count, and anything named .git doesn't. A link counts as one file and isn't followed.
   An empty folder is never a gap.
@@ -41,13 +51,15 @@
 - A listed path is a folder, and isn't counted, if an entry spells it with `/` or `/.` at the end, or
   if any entry is inside it, even a folder or git's data.
 - A line ends with LF or CR LF, and any other CR is refused, even in a comment. A byte-order mark
-  before the first line is passed over. The rules and the roster have to be UTF-8.
+  before the first line is passed over. The rules, the roster and the accept file have to be UTF-8.
 - Paths are compared exactly. Names of people and teams ignore case, and are printed in lower case.
   Case is folded as Unicode does it, so `ß` is `ss`.
 - A name has one `@`, with something after it, and none of `,;:#\`. All of its characters have to be
   visible, so a space of any kind, even of zero width, is refused.
 - A roster that gives a name two roles, such as active and departed, is refused. Teams may contain
   each other.
+- A line is a heading, too, if its pattern opens with `[` or `^[` and leaves that bracket to be closed
+  later on the line, even in what would be a comment, as `[Team #1]` does.
 - A leading `!` in a pattern, a `//` and a backslash at the end of a name are refused. The pattern
   `/` covers the whole tree.
 - Dead rules are judged by the files that exist today. A rule that wins only unowned files isn't dead.
