@@ -1,4 +1,5 @@
 // Applies the rules and the roster to a tree. The report only puts what's found here into words.
+import ./acceptance
 import ./areas { Area, Standing, is_home }
 import ./fates { Fate, is_fate }
 import ./name_index { NameIndex }
@@ -8,7 +9,13 @@ import ./rules { Rule }
 import ./syntax { Name }
 import ./tree { Names }
 
-pub data Inputs { files: List<Names>, rules: List<Rule>, roster: Roster }
+// `accept_lines` is none if no accept file was named.
+pub data Inputs {
+  files: List<Names>,
+  rules: List<Rule>,
+  roster: Roster,
+  accept_lines: List<Rule>? = none,
+}
 
 // Either no rule matches the file, or the last one that does leads to no active person.
 pub spec fn Inputs.is_unowned(self, file: Names) -> Bool {
@@ -19,10 +26,12 @@ pub spec fn Inputs.is_unowned(self, file: Names) -> Bool {
   }
 }
 
-// `winners` and `standings` have an item for each file, and `fates` has one for each rule.
+// `winners`, `standings` and `credits` have an item for each file, and `fates` has one for each
+// rule.
 pub data Audit {
   winners: List<Int?>,
   standings: List<Standing>,
+  credits: List<Int?>,  // the accept line that the file is credited to, if it's accepted
   areas: Map<Area, List<Int>>,
   fates: List<Fate>,
 }
@@ -96,9 +105,23 @@ pub fn Audit.new(inputs: Inputs) -> Audit {
   Audit {
     areas: areas.roll_up(inputs.files, standings),
     fates: fates.find_fates(inputs.rules, inputs.files, index, winners),
+    credits: credits_of(inputs, winners, standings),
     winners,
     standings,
   }
+}
+
+fn credits_of(inputs: Inputs, winners: [Int?], standings: [Standing]) -> List<Int?> {
+  lines = inputs.accept_lines else return List.filled(winners.size, none)
+  named: List<[Name]?> = List.filled_by(winners.size, file => {
+    if standings[file] is :unowned { inputs.owners_named_by(winners[file]) } else { none }
+  })
+
+  acceptance.find_credits(lines, inputs.files, named)
+}
+
+pub fn Inputs.owners_named_by(self, winner: Int?) -> [Name] {
+  if winner is some(rule) { @rules[rule].owners } else { [] }
 }
 
 pub fn Audit.unowned_count(self) -> Int { @standings.count(standing => standing is :unowned) }

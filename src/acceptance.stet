@@ -1,0 +1,35 @@
+// Which line of the accept file each file is credited to. A line is written like a rule, and lines
+// and files are known by their indexes.
+import ./name_index { NameIndex }
+import ./ownership { is_match }
+import ./rules { Rule }
+import ./syntax { Name }
+import ./tree { Names }
+
+// `named` has the owners that an unowned file's rule names, and is none for any other file.
+pub spec fn accepts(line: Rule, file: Names, named: [Name]?) -> Bool {
+  named is some(owners)
+    and is_match(line, file)
+    and every owner in owners { line.owners.has(owner) }
+}
+
+// Gives the last line that accepts each file, so a later line never takes an acceptance away.
+pub fn find_credits(lines: [Rule], files: [Names], named: [[Name]?]) -> List<Int?> {
+  proved require named.size == files.size
+
+  index = NameIndex(lines, files)
+  var credits: List<Int?> = List.filled(files.size, none)
+  for at, line in reverse lines {
+    listed = Set.of(line.owners)
+    for file in index.candidates(line.pattern, files) {
+      if credits[file] is none
+          and named[file] is some(owners)
+          and owners.all(owner => listed.has(owner))
+          and line.pattern.matches(files[file]) {
+        credits[file] = at
+      }
+    }
+  }
+
+  credits
+}
