@@ -33,3 +33,9 @@ pub fn find_credits(lines: [Rule], files: [Names], named: [[Name]?]) -> List<Int
 
   credits
 }
+
+// The lines that are credited with no file.
+pub fn unneeded(line_count: Size, credits: [Int?]) -> List<Int> {
+  credited = Set.of(credits)
+  List.filled_by(line_count, at => at).filter(at => not credited.has(at))
+}

@@ -126,6 +126,15 @@ pub fn Inputs.owners_named_by(self, winner: Int?) -> [Name] {
 
 pub fn Audit.unowned_count(self) -> Int { @standings.count(standing => standing is :unowned) }
 
+pub fn Audit.accepted_count(self) -> Int { @credits.count(credit => credit is not none) }
+
+pub fn Audit.unaccepted_count(self) -> Int { @unowned_count() - @accepted_count() }
+
+// Those of a gap's files that are accepted, or else those that aren't.
+pub fn Audit.part_of(self, files: [Int], are_accepted: Bool) -> List<Int> {
+  files.filter(file => (@credits[file] is not none) == are_accepted)
+}
+
 pub spec fn Audit.gaps_add_up(self) -> Bool {
   areas.unowned_total(@areas) == @unowned_count() and every _, listed in @areas { listed.size > 0 }
 }

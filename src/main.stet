@@ -10,12 +10,13 @@ import ./syntax { Mistake }
 import ./tree { Names }
 
 // Shows the files of a source tree that have no active reviewer.
-// Exits with 0 if every file has one, with 1 if some don't, and with 2 if it can't tell.
+// Exits with 0 if every file has one or is accepted, with 1 if not, and with 2 if it can't tell.
 data Options {
   folder: cli.File?,  // the top of the source tree
   files_from: cli.FileOrDash?,  // a list of the tree's files, such as git ls-files -z prints
   rules: cli.File,  // the ownership file, in the syntax of GitHub's CODEOWNERS
   roster: cli.File,  // lines of "active NAME...", "departed NAME..." and "team NAME MEMBER..."
+  accept: cli.File?,  // known gaps that don't fail the check, written like the ownership file
   each_file: Bool,  // list every file with its active reviewers, in place of the report
 } where (folder is none) != (files_from is none), "give either FOLDER or --files-from"
 
@@ -135,6 +136,7 @@ fn read_inputs(options: Options) -> Inputs {
   inputs = Inputs {
     rules: parse_file(options.rules, rules.parse),
     roster: parse_file(options.roster, roster.parse),
+    accept_lines: if options.accept is some(file) { parse_file(file, rules.parse) } else { none },
     files: read_files(options),
   }
 
@@ -160,7 +162,7 @@ fn judge(inputs: Inputs, each_file: Bool) -> (Text, u8) {
 
   found = Audit(inputs)
   text = if each_file { report.each_file(inputs, found) } else { report.findings(inputs, found) }
-  (text, if found.unowned_count() > 0 { exit_unowned } else { 0 })
+  (text, if found.unaccepted_count() > 0 { exit_unowned } else { 0 })
 }
 
 fn run(options: Options) -> u8 {

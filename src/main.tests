@@ -135,8 +135,8 @@ test "the tree has to be given in just one way" with scenarios {
 test "an input that's named twice is refused, so that neither file is ignored" with scenarios {
   with_repo(["a"], "* @all", () => {
     write_file("list", "a")
-    option = each("--files-from", "--rules", "--roster")
-    expect run_command("{option} first --files-from list {inputs}")
+    option = each("--files-from", "--rules", "--roster", "--accept")
+    expect run_command("{option} first --files-from list {inputs} --accept owners")
       == failure("{option} was given twice (see --help)")
   })
 }
@@ -370,5 +370,154 @@ test "rules for kinds of file cover folders too, and take their turn among the o
       Names not in the roster: none
       """
     expect run_command("repo {inputs}") == CommandResult { exit_code: 1, stdout: "{stdout}\n" }
+  })
+}
+
+// Runs `scene` on a machine that has the rules, a roster, and an accept file that's named
+// "accepted".
+fn with_accept_file(rules_text: Str, accept_text: Str, scene: fn()) {
+  with_repo([], rules_text, () => {
+    write_file("roster", "active @ana @cy\ndeparted @bo @dee\nteam @acme/old @bo\n")
+    write_file("accepted", accept_text)
+    scene()
+  })
+}
+
+fn check_list(list: [u8], options: Str) -> CommandResult {
+  write_file("list", list)
+  run_command("--files-from list {inputs} {options}")
+}
+
+test "a check passes if all of its gaps are accepted" with scenarios {
+  rules_text = "/src/ @ana\n/legacy/ @acme/old\n/vendor/\n"
+  with_accept_file(
+    rules_text,
+    "# Known gaps\n/vendor/\n/legacy/ @Acme/Old @ghost # until the rewrite\nNOTICE\n",
+    () => {
+      list = "NOTICE\nlegacy/a.py\nlegacy/ftp/b.py\nsrc/main.c\nvendor/z/z.c\n"
+      stdout = """
+        Unowned and not accepted: none
+
+        Depends on one person: 1 of 5 files
+          /src/  1 file  @ana
+
+        Rules that match nothing: none
+
+        Rules that never win: none
+
+        Names not in the roster: none
+
+        Unowned but accepted: 4 of 5 files
+          /NOTICE    1 file  no rule matches
+          /legacy/  2 files  line 2: @acme/old (no active members)
+          /vendor/   1 file  line 3 names no owners
+
+        Accept lines not needed: none
+        """
+      expect check_list(list, "--accept accepted")
+        == CommandResult { exit_code: 0, stdout: "{stdout}\n" }
+    },
+  )
+}
+
+test "a gap with files of both kinds is in both sections" with scenarios {
+  rules_text = "/src/ @ana @cy\n/vendor/patches/ @bo\n/vendor/z/\n"
+  with_accept_file(rules_text, "/vendor/\n/src/\n/gone/ @bo\n", () => {
+    list = "src/main.c\nvendor/a.c\nvendor/b.c\nvendor/patches/1.diff\nvendor/patches/2.diff\nvendor/z/z.c\n"
+    stdout = """
+      Unowned and not accepted: 2 of 6 files
+        /vendor/  2 of 5 files  line 2: @bo (departed)
+
+      Depends on one person: none
+
+      Rules that match nothing: none
+
+      Rules that never win: none
+
+      Names not in the roster: none
+
+      Unowned but accepted: 3 of 6 files
+        /vendor/  3 of 5 files  no rule matches
+                                line 3 names no owners
+
+      Accept lines not needed: 2
+        line 2  /src/
+        line 3  /gone/
+      """
+    expect check_list(list, "--accept accepted")
+      == CommandResult { exit_code: 1, stdout: "{stdout}\n" }
+  })
+}
+
+test "--each-file names the line that accepts a file" with scenarios {
+  rules_text = "/a/ @bo @dee\n/b/ @acme/old\n/c/ @bo\n/d/ @dee\n/e/ @ana\n"
+  with_accept_file(
+    rules_text,
+    "/a/ @bo\n/a/ @dee\n/b/ @bo\n/c/ @acme/old\n/d/ @dee @bo\n/d/\n/e/ @ana\n/f/\nx\n",
+    () => {
+      list = "a/x\nb/x\nc/x\nd/x\ne/x\nf/x\n"
+      stdout = """
+        /a/x  line 1   nobody
+        /b/x  line 2   nobody
+        /c/x  line 3   nobody
+        /d/x  line 4   nobody (accepted by line 5)
+        /e/x  line 5   @ana
+        /f/x  no rule  nobody (accepted by line 9)
+        """
+      expect check_list(list, "--accept accepted --each-file")
+        == CommandResult { exit_code: 1, stdout: "{stdout}\n" }
+    },
+  )
+}
+
+test "a line isn't needed if later ones accept all of its files" with scenarios {
+  rules_text = "*.pb.go @dee\n/main.go @ana @cy\n*.pb.go @bo\n"
+  with_accept_file(rules_text, "/gen/a.pb.go @bo\n*.pb.go @bo\n/gen/ @dee\n", () => {
+    list = "gen/a.pb.go\ngen/b.pb.go\nmain.go\n"
+    stdout = """
+      Unowned and not accepted: none
+
+      Depends on one person: none
+
+      Rules that match nothing: none
+
+      Rules that never win: 1
+        line 1  *.pb.go  overridden by line 3
+
+      Names not in the roster: none
+
+      Unowned but accepted: 2 of 3 files
+        /gen/  2 files  line 3: @bo (departed)
+
+      Accept lines not needed: 2
+        line 1  /gen/a.pb.go
+        line 3  /gen/
+      """
+    expect check_list(list, "--accept accepted")
+      == CommandResult { exit_code: 0, stdout: "{stdout}\n" }
+  })
+}
+
+test "an accept file is refused for the same mistakes as the rules, by its own name and line"
+    with scenarios {
+  (mistake, message): (Str, Str) = each(
+    ("/legacy/ bo", `"bo" isn't a name such as @ana, @acme/web or ana@acme.example`),
+    ("a//b", "a pattern can't have two slashes in a row"),
+    ("[Team #1]", gitlab_advice),
+  )
+
+  with_accept_file("* @ana @cy\n", "/vendor/\n\n{mistake}\n", () => {
+    expect check_list("a.c\n", "--accept accepted") == failure("accepted:3: {message}")
+  })
+}
+
+test "an accept file may be empty, but not missing, and the tree may not" with scenarios {
+  with_accept_file("", "", () => {
+    outcome = check_list("a.c\n", "--accept accepted")
+    expect outcome.exit_code == 1
+    expect outcome.stdout.starts_with("Unowned and not accepted: 1 of 1 file\n")
+    expect outcome.stdout.ends_with("Unowned but accepted: none\n\nAccept lines not needed: none\n")
+    expect check_list("a.c\n", "--accept x") == failure(`"x": no such file or folder`)
+    expect check_list("", "--accept accepted") == failure("there are no files to check")
   })
 }

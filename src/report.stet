@@ -1,10 +1,12 @@
 // Puts an audit into words. Every name from outside is printed in a table's cell, where control
 // characters are replaced, so a file's name can't forge a line or steer the terminal.
 import unicode { Align }
+import ./acceptance
 import ./areas { Area }
 import ./audit { Audit, Inputs }
 import ./columns { Row }
 import ./roster { Roster }
+import ./rules { Rule }
 import ./syntax { Name }
 
 // The report's first line, which a CI job may read.
@@ -25,13 +27,21 @@ pub fn findings(inputs: Inputs, found: Audit) -> Text {
   proved require found.gaps_add_up()
   claim result.starts_with(headline(found.unowned_count(), inputs.files.size))
 
-  [
-    gaps(inputs, found),
+  title = if inputs.accept_lines is none { "Unowned" } else { "Unowned and not accepted" }
+  var sections: List<Text> = [
+    gaps(title, inputs, found, are_accepted: false),
     lone_reviewers(inputs, found),
     unmatched_rules(inputs, found),
     overridden_rules(inputs, found),
     unknown_names(inputs),
-  ].join("\n")
+  ]
+
+  if inputs.accept_lines is some(lines) {
+    sections.push(gaps("Unowned but accepted", inputs, found, are_accepted: true))
+    sections.push(unneeded_lines(lines, found))
+  }
+
+  sections.join("\n")
 }
 
 // One row for each file, with the rule that decides it and the people who really answer for it.
@@ -40,13 +50,19 @@ pub fn each_file(inputs: Inputs, found: Audit) -> Text {
   var rows = List<Row>()
   for file, names in inputs.files {
     path = "/" + names.join("/")
-    rows.push(match found.winners[file] {
+    var row: Row = match found.winners[file] {
       none => [path, "no rule", "nobody"]
       some(rule) => {
         people = people_by_rule.get_or_insert_by(rule, () => reviewer_list(inputs, rule))
         [path, "line {inputs.rules[rule].line}", people]
       }
-    })
+    }
+
+    if found.credits[file] is some(credit) and inputs.accept_lines is some(lines) {
+      row[2].add(" (accepted by line {lines[credit].line})")
+    }
+
+    rows.push(row)
   }
 
   columns.format(rows, [])
@@ -69,37 +85,30 @@ fn section(title: Str, total: Str, take rows: List<Row>, alignments: [Align]) ->
   text
 }
 
-fn share(count: Int, inputs: Inputs) -> Text {
-  "{count.with_commas()} of {inputs.files.size.with_noun("file")}"
-}
+fn share(count: Int, total: Int) -> Text { "{count.with_commas()} of {total.with_noun("file")}" }
 
-fn gaps(inputs: Inputs, found: Audit) -> Text {
-  proved require found.gaps_add_up()
-  claim result.starts_with(headline(found.unowned_count(), inputs.files.size))
-
+fn gaps(title: Str, inputs: Inputs, found: Audit, are_accepted: Bool) -> Text {
   var rows = List<Row>()
   for area, files in found.areas {
-    invariant rows.is_empty()
-      == every done, _ in found.areas { _rest.has(done) or done.standing is not :unowned }
-
-    if area.standing is :unowned { rows.append(gap_rows(inputs, found, area, files)) }
+    if area.standing is :unowned {
+      rows.append(gap_rows(inputs, found, area, found.part_of(files, are_accepted), files.size))
+    }
   }
 
-  prove rows.is_empty() == (found.unowned_count() == 0)
-  section("Unowned", share(found.unowned_count(), inputs), rows, [:left, :right])
+  count = if are_accepted { found.accepted_count() } else { found.unaccepted_count() }
+  section(title, share(count, inputs.files.size), rows, [:left, :right])
 }
 
-// A gap has one row for each rule that's behind it.
-fn gap_rows(inputs: Inputs, found: Audit, area: Area, files: [Int]) -> List<Row> {
+// `files` are some of the gap's `size` files, and have one row for each rule that's behind them.
+fn gap_rows(inputs: Inputs, found: Audit, area: Area, files: [Int], size: Int) -> List<Row> {
   claim result.is_empty() == files.is_empty()
 
+  count = if files.size == size { size.with_noun("file") } else { share(files.size, size) }
   winners = Set.of(files.map(file => found.winners[file])).keys().sorted_by(rule => rule else -1)
   var rows = List<Row>()
   for at, winner in winners {
     reason = why_unowned(inputs, winner)
-    rows.push(
-      if at == 0 { [area.text(), files.size.with_noun("file"), reason] } else { ["", "", reason] }
-    )
+    rows.push(if at == 0 { [area.text(), count, reason] } else { ["", "", reason] })
   }
 
   rows
@@ -133,7 +142,8 @@ fn lone_reviewers(inputs: Inputs, found: Audit) -> Text {
 
   held.sort_by(((person, _, _)) => (-loads[person], person[..]))
   rows: List<Row> = held.map(((person, path, count)) => [path, count.with_noun("file"), person])
-  section("Depends on one person", share(loads.values().sum(), inputs), rows, [:left, :right])
+  total = share(loads.values().sum(), inputs.files.size)
+  section("Depends on one person", total, rows, [:left, :right])
 }
 
 fn unmatched_rules(inputs: Inputs, found: Audit) -> Text {
@@ -143,6 +153,12 @@ fn unmatched_rules(inputs: Inputs, found: Audit) -> Text {
   }
 
   section("Rules that match nothing", rows.size.with_commas(), rows, [])
+}
+
+fn unneeded_lines(lines: [Rule], found: Audit) -> Text {
+  rows: List<Row> = acceptance.unneeded(lines.size, found.credits)
+    .map(at => ["line {lines[at].line}", lines[at].text])
+  section("Accept lines not needed", rows.size.with_commas(), rows, [])
 }
 
 fn overridden_rules(inputs: Inputs, found: Audit) -> Text {
