@@ -1,7 +1,7 @@
 // These tests run the real main on a simulated machine.
 import file_details
 import server/scenarios { CommandResult, run_command, write_file }
-import ./report_model { File, Layout, World, without_padding }
+import ./report_model { File, Layout, ModelRule, World, without_padding }
 
 const sample_roster = """
   active @ana @cy
@@ -519,5 +519,25 @@ test "an accept file may be empty, but not missing, and the tree may not" with s
     expect outcome.stdout.ends_with("Unowned but accepted: none\n\nAccept lines not needed: none\n")
     expect check_list("a.c\n", "--accept x") == failure(`"x": no such file or folder`)
     expect check_list("", "--accept accepted") == failure("there are no files to check")
+  })
+}
+
+test "with --accept, the command's output and exit code match a model" (
+  world: World,
+  accept: List<ModelRule>,
+  layout: Layout,
+  left_out: List<File>,
+) with scenarios {
+  files = File.all.filter(file => file == :deep_c or not left_out.has(file))
+  list = report_model.list_text(files)
+  with_accept_file(world.rules_text(layout), layout.rules_text(accept), () => {
+    write_file("roster", world.roster_text(layout))
+    report_run = check_list(list, "--accept accepted")
+    expect without_padding(report_run.stdout) == world.expected_report(files, accept)
+    expect report_run.exit_code == world.expected_exit_code(files, accept)
+
+    listing_run = check_list(list, "--accept accepted --each-file")
+    expect without_padding(listing_run.stdout) == world.expected_each_file(files, accept)
+    expect listing_run.exit_code == world.expected_exit_code(files, accept)
   })
 }

@@ -24,6 +24,23 @@ test "the report and --each-file match a model" (
   expect without_padding(each_file(inputs, found)) == world.expected_each_file(files)
 }
 
+test "the same with an accept file, whose lines that aren't needed can all be deleted" (
+  world: World,
+  accept: List<ModelRule>,
+  layout: Layout,
+) {
+  lines = rules.parse(layout.rules_text(accept))
+  var inputs = Inputs { ..inputs_of(world, File.all, layout), accept_lines: lines }
+  found = Audit(inputs)
+  expect without_padding(findings(inputs, found)) == world.expected_report(File.all, accept)
+  listing = each_file(inputs, found)
+  expect without_padding(listing) == world.expected_each_file(File.all, accept)
+
+  unneeded = acceptance.unneeded(lines.size, found.credits).map(at => lines[at].line)
+  inputs.accept_lines = lines.filter(line => not unneeded.has(line.line))
+  expect each_file(inputs, Audit(inputs)) == listing
+}
+
 test "a name that's used in many places has the first ten listed" {
   rule = ModelRule { pattern: :common(:gone), owners: [:zed, :zed] }
   world = World {

@@ -1,5 +1,6 @@
-// A slow model of all that the program prints, which is written from SPEC.md and calls none of the
-// program's code. The world is small, so that rules, files and teams often overlap.
+// A slow model of all that the program prints, which is written from SPEC.md and the tickets and
+// calls none of the program's code. The world is small, so that rules, files and teams often
+// overlap.
 import ./pattern_model { Shape }
 
 pub table File | path: Str {
@@ -115,17 +116,42 @@ fn heading(title: Str, count: Int, suffix: Str = "") -> Text {
   if count == 0 { "{title}: none" } else { "{title}: {count}{suffix}" }
 }
 
-fn World.expected_areas(self, files: [File]) -> List<Text> {
-  of_all = " of {files.size.with_noun("file")}"
-  var lines: List<Text> = [
-    heading("Unowned", files.count(file => @reviewers(file).is_empty()), of_all),
-  ]
+fn World.named_owners(self, file: File) -> List<Owner> {
+  copy @rules[@winner(file) else return []].owners
+}
+
+// The last line of the accept file that accepts the file.
+fn World.credit(self, file: File, accept: [ModelRule]?) -> Int? {
+  (try accept).find_last_where(line => {
+    @reviewers(file).is_empty()
+      and line.pattern.covers(file)
+      and @named_owners(file).all(owner => line.owners.has(owner))
+  })
+}
+
+fn World.unaccepted(self, files: [File], accept: [ModelRule]?) -> List<File> {
+  files.filter(file => @reviewers(file).is_empty() and @credit(file, accept) is none)
+}
+
+// A section for the unowned files that are `chosen`.
+fn World.expected_gaps(self, title: Str, files: [File], chosen: [File]) -> List<Text> {
+  var lines: List<Text> = [heading(title, chosen.size, " of {files.size.with_noun("file")}")]
   for path, inside in @areas(files, []) {
+    shown = inside.filter(file => chosen.has(file))
+    if shown.is_empty() { continue }
+
     reasons =
-      Set.of(inside.map(file => @winner(file) else -1)).keys().sorted().map(rule => @reason(rule))
-    lines.push("{path} {inside.size.with_noun("file")} {reasons.join("\n")}")
+      Set.of(shown.map(file => @winner(file) else -1)).keys().sorted().map(rule => @reason(rule))
+    some_of = if shown == inside { "" } else { "{shown.size} of " }
+    lines.push("{path} {some_of}{inside.size.with_noun("file")} {reasons.join("\n")}")
   }
 
+  lines
+}
+
+fn World.expected_lone_reviewers(self, files: [File]) -> List<Text> {
+  of_all = " of {files.size.with_noun("file")}"
+  var lines = List<Text>()
   lines.push(
     heading("Depends on one person", files.count(file => @reviewers(file).size == 1), of_all)
   )
@@ -176,22 +202,42 @@ fn World.expected_unknown_names(self) -> List<Text> {
   lines
 }
 
-pub fn World.expected_report(self, files: [File]) -> Text {
-  (@expected_areas(files) + @expected_dead_rules(files) + @expected_unknown_names()).join("\n")
+fn World.expected_acceptances(self, files: [File], accept: [ModelRule]) -> List<Text> {
+  var unneeded = List<Text>()
+  for at, line in accept {
+    if not files.any(file => @credit(file, accept) == at) {
+      unneeded.push("line {at + 1} {line.pattern.text()}")
+    }
+  }
+
+  unneeded.insert(0, heading("Accept lines not needed", unneeded.size))
+  accepted = files.filter(file => @credit(file, accept) is not none)
+  @expected_gaps("Unowned but accepted", files, accepted) + unneeded
 }
 
-pub fn World.expected_each_file(self, files: [File]) -> Text {
+pub fn World.expected_report(self, files: [File], accept: [ModelRule]? = none) -> Text {
+  title = if accept is none { "Unowned" } else { "Unowned and not accepted" }
+  var lines = @expected_gaps(title, files, @unaccepted(files, accept))
+    + @expected_lone_reviewers(files)
+    + @expected_dead_rules(files)
+    + @expected_unknown_names()
+  if accept is some(written) { lines += @expected_acceptances(files, written) }
+  lines.join("\n")
+}
+
+pub fn World.expected_each_file(self, files: [File], accept: [ModelRule]? = none) -> Text {
   files
     .map(file => {
       rule = if @winner(file) is some(at) { "line {at + 1}" } else { "no rule" }
       names = @reviewers(file).map(person => "@{person.name}")
-      "{file.path} {rule} {if names.is_empty() { "nobody" } else { names.join(" ") }}"
+      note = if @credit(file, accept) is some(at) { " (accepted by line {at + 1})" } else { "" }
+      "{file.path} {rule} {if names.is_empty() { "nobody" } else { names.join(" ") }}{note}"
     })
     .join("\n")
 }
 
-pub fn World.expected_exit_code(self, files: [File]) -> u8 {
-  if files.any(file => @reviewers(file).is_empty()) { 1 } else { 0 }
+pub fn World.expected_exit_code(self, files: [File], accept: [ModelRule]? = none) -> u8 {
+  if @unaccepted(files, accept).is_empty() { 0 } else { 1 }
 }
 
 // Ways of writing the rules and the roster that mustn't change what they say.
@@ -218,11 +264,11 @@ fn Layout.text(self, lines: [Text]) -> Text {
   (if @has_mark { "\u{feff}" } else { "" }) + lines.join(if @has_cr_lf { "\r\n" } else { "\n" })
 }
 
-pub fn World.rules_text(self, layout: Layout) -> Text {
-  layout.text(
-    @rules.map(rule => layout.line(rule.pattern.text(), rule.owners.map(owner => copy owner.name)))
-  )
+pub fn Layout.rules_text(self, rules: [ModelRule]) -> Text {
+  @text(rules.map(rule => @line(rule.pattern.text(), rule.owners.map(owner => copy owner.name))))
 }
+
+pub fn World.rules_text(self, layout: Layout) -> Text { layout.rules_text(@rules) }
 
 pub fn World.roster_text(self, layout: Layout) -> Text {
   teams = Team.all.map(team => layout.line("team", [team.name]))
