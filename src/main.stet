@@ -3,6 +3,7 @@ import cli
 import io
 import system
 import ./audit { Audit, Inputs }
+import ./draft
 import ./report
 import ./roster
 import ./rules
@@ -18,9 +19,18 @@ data Options {
   roster: cli.File,  // lines of "active NAME...", "departed NAME..." and "team NAME MEMBER..."
   accept: cli.File?,  // known gaps that don't fail the check, written like the ownership file
   each_file: Bool,  // list every file with its active reviewers, in place of the report
-} where (folder is none) != (files_from is none), "give either FOLDER or --files-from"
+  draft_accept: Bool,  // print lines that would accept the remaining gaps, in place of the report
+}
+  where (folder is none) != (files_from is none), "give either FOLDER or --files-from",
+    not (each_file and draft_accept), "--each-file and --draft-accept can't be used together"
 
 Options is cli.Cli { folder as "FOLDER" }
+
+type Output = findings | each_file | draft
+
+fn Options.output(self) -> Output {
+  if @each_file { :each_file } else if @draft_accept { :draft } else { :findings }
+}
 
 // Why there's no report.
 type Failure { message: Text }
@@ -152,21 +162,26 @@ spec fn has_gap(inputs: Inputs) -> Bool {
 }
 
 // What to print, and the exit code.
-fn judge(inputs: Inputs, each_file: Bool) -> (Text, u8) {
+fn judge(inputs: Inputs, output: Output) -> (Text, u8) {
   proved require tree.are_distinct_files(inputs.files)
   claim result.1 == if has_gap(inputs) { 1 } else { 0 }
-  claim each_file
+  claim output is not :findings
     or result.0.starts_with(
       report.headline(inputs.files.count(file => inputs.is_unowned(file)), inputs.files.size)
     )
 
   found = Audit(inputs)
-  text = if each_file { report.each_file(inputs, found) } else { report.findings(inputs, found) }
+  text = match output {
+    :findings => report.findings(inputs, found)
+    :each_file => report.each_file(inputs, found)
+    :draft => draft.text(inputs, found)
+  }
+
   (text, if found.unaccepted_count() > 0 { exit_unowned } else { 0 })
 }
 
 fn run(options: Options) -> u8 {
-  (text, exit_code) = judge(read_inputs(options), options.each_file)
+  (text, exit_code) = judge(read_inputs(options), options.output())
   io.write_stdout(text)
   exit_code
 }
@@ -191,10 +206,8 @@ fn main() -> u8 {
   // All that's printed is the answer for the inputs that were read, in the form that was asked for.
   claim if result != 2 and cli.report never called {
     any read_inputs(asked) returned inputs {
-      any judge(judged, each_file) returned outcome {
-        identical(judged, inputs)
-          and each_file == asked.each_file
-          and io.printed() == outcome.0.bytes
+      any judge(judged, output) returned outcome {
+        identical(judged, inputs) and output == asked.output() and io.printed() == outcome.0.bytes
       }
     }
   }

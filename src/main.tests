@@ -539,5 +539,58 @@ test "with --accept, the command's output and exit code match a model" (
     listing_run = check_list(list, "--accept accepted --each-file")
     expect without_padding(listing_run.stdout) == world.expected_each_file(files, accept)
     expect listing_run.exit_code == world.expected_exit_code(files, accept)
+
+    drafted = world.expected_draft(files, accept)
+    expect check_list(list, "--accept accepted --draft-accept")
+      == CommandResult { exit_code: world.expected_exit_code(files, accept), stdout: drafted }
+
+    write_file("accepted", "{layout.rules_text(accept)}\n{drafted}")
+    expect check_list(list, "--accept accepted").exit_code == 0
+  })
+}
+
+test "a draft has each gap's path, escaped, and the owners that its rules name" with scenarios {
+  rules_text = "/src/ @ana\n/legacy/*.py @Dee @bo\n/legacy/ftp/ @bo @acme/old\n"
+  with_accept_file(rules_text, "", () => {
+    list = "NOTICE\na*?\\b\nlegacy/a.py\nlegacy/ftp/b.py\nlegacy/readme\nmy notes/x\nsrc/main.c\ntab\there\n"
+    stdout = """
+      /NOTICE
+      /a\\*\\?\\\\b
+      /legacy/ @acme/old @bo @dee
+      /my\\ notes/
+      /tab?here
+      """
+    expect check_list(list, "--draft-accept")
+      == CommandResult { exit_code: 1, stdout: "{stdout}\n" }
+  })
+}
+
+test "a draft leaves out the files that are accepted, and their owners" with scenarios {
+  rules_text = "/src/ @ana @cy\n/vendor/ @dee\n/vendor/patches/ @bo\n/old/ @dee\n"
+  with_accept_file(rules_text, "/vendor/ @dee\n/old/ @dee\n", () => {
+    list = "src/main.c\nvendor/a.c\nvendor/b.c\nvendor/patches/1.diff\nvendor/patches/2.diff\nvendor/z/z.c\ndocs/a.md\nold/a.c\n"
+    stdout = """
+      /docs/
+      /vendor/ @bo
+      """
+    expect check_list(list, "--accept accepted --draft-accept")
+      == CommandResult { exit_code: 1, stdout: "{stdout}\n" }
+  })
+}
+
+test "a draft is refused together with --each-file" with scenarios {
+  with_accept_file("* @bo\n", "", () => {
+    expect check_list("a.c\n", "--draft-accept --each-file")
+      == failure("--each-file and --draft-accept can't be used together (see --help)")
+  })
+}
+
+test "a tree that's all one gap is drafted as /, and then has nothing more to draft"
+    with scenarios {
+  with_accept_file("a @Bo\n", "/ @bo\n", () => {
+    expect check_list("a\nb/c\n", "--draft-accept")
+      == CommandResult { exit_code: 1, stdout: "/ @bo\n" }
+    expect check_list("a\nb/c\n", "--draft-accept --accept accepted")
+      == CommandResult { exit_code: 0 }
   })
 }

@@ -236,6 +236,18 @@ pub fn World.expected_each_file(self, files: [File], accept: [ModelRule]? = none
     .join("\n")
 }
 
+pub fn World.expected_draft(self, files: [File], accept: [ModelRule]?) -> Text {
+  var text = ""
+  for path, inside in @areas(files, []) {
+    left = @unaccepted(inside, accept)
+    owners = Owner.all.filter(owner => left.any(file => @named_owners(file).has(owner)))
+    names = owners.map(owner => " @{owner.name}").sorted()
+    if not left.is_empty() { text.add("{path}{names.join("")}\n") }
+  }
+
+  text
+}
+
 pub fn World.expected_exit_code(self, files: [File], accept: [ModelRule]? = none) -> u8 {
   if @unaccepted(files, accept).is_empty() { 0 } else { 1 }
 }

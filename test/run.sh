@@ -47,6 +47,12 @@ done
 expect_exit 1 "$PROGRAM" --files-from - --rules owners --roster roster < list
 diff expected out
 
+# A draft can be added to the very file that it's drafted against, and covers a name that isn't UTF-8.
+echo '/away' > accepted
+expect_exit 1 sh -c '"$PROGRAM" repo --rules owners --roster roster --accept accepted --draft-accept >> accepted'
+printf '/away\n/bad?\n/dangling\n' | diff - accepted
+expect_exit 0 "$PROGRAM" repo --rules owners --roster roster --accept accepted
+
 echo '* @web' > owners
 expect_exit 0 "$PROGRAM" repo --rules owners --roster roster
 expect_exit 2 "$PROGRAM" repo --rules owners --roster missing
