@@ -1,7 +1,9 @@
 // Which line of the accept file each file is credited to. A line is written like a rule, and lines
 // and files are known by their indexes.
 import ./name_index { NameIndex }
+import ./outline_index { OutlineIndex }
 import ./ownership { is_match }
+import ./pattern { Step }
 import ./rules { Rule }
 import ./syntax { Name }
 import ./tree { Names }
@@ -17,11 +19,16 @@ pub spec fn accepts(line: Rule, file: Names, named: [Name]?) -> Bool {
 pub fn find_credits(lines: [Rule], files: [Names], named: [[Name]?]) -> List<Int?> {
   proved require named.size == files.size
 
-  index = NameIndex(lines, files)
+  by_name = NameIndex(lines, files)
+  by_outline = OutlineIndex(lines, files)
   var credits: List<Int?> = List.filled(files.size, none)
+  var tried = Set<(List<Step>, List<Name>)>()
   for at, line in reverse lines {
+    // Names that can't be printed may all be drafted as the same line, such as /docs/????.txt.
+    if not tried.add((line.pattern.steps, line.owners)) { continue }
+
     listed = Set.of(line.owners)
-    for file in index.candidates(line.pattern, files) {
+    for file in shorter(by_name.candidates(line.pattern, files), by_outline.candidates(at)) {
       if credits[file] is none
           and named[file] is some(owners)
           and owners.all(owner => listed.has(owner))
@@ -32,6 +39,10 @@ pub fn find_credits(lines: [Rule], files: [Names], named: [[Name]?]) -> List<Int
   }
 
   credits
+}
+
+fn shorter(one: [Int], other: [Int]) -> [Int] {
+  if one.size < other.size { one } else { other }
 }
 
 // The lines that are credited with no file.

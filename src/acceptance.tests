@@ -42,3 +42,7 @@ test "a file that has a reviewer is never accepted" { expect accepted("/active @
 test "the last line that accepts a file has the credit, and no line takes an acceptance away" {
   expect accepted("/one @bo\n* @bo\n/one\n/blank") == "blank=4 no_rule=2 one=2"
 }
+
+test "a line that's repeated is credited the last time, but other names make another line" {
+  expect accepted("/one @bo\n/one @bo\n/one @dee") == "one=2"
+}

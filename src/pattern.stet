@@ -2,7 +2,7 @@
 import glob
 import ./tree { Names }
 
-part pattern_meaning, proofs/pattern, proofs/pattern_meaning
+part pattern_meaning, pattern_outline, proofs/pattern, proofs/pattern_meaning
 
 // A pattern is a list of steps, which have to use up all of a file's path between them.
 pub type Step =

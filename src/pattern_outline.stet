@@ -1,0 +1,39 @@
+// How the paths that a pattern covers begin, so that an index can find them.
+part of pattern
+
+// Each name of the path, with a slash after it.
+pub fn with_slashes(names: [Text]) -> List<u8> {
+  var path = List<u8>()
+  for name in names {
+    path.extend(name)
+    path.push('/')
+  }
+
+  path
+}
+
+// The bytes that the pattern spells up to its first star, with a slash after each name. A `?` is
+// none, and stands for one character. A pattern that applies at any depth has an empty outline.
+pub fn Pattern.outline(self) -> List<u8?> {
+  var outline = List<u8?>()
+  for step in @steps {
+    match step {
+      :exact(name) => for byte in name.bytes { outline.push(byte) }
+      :wildcard(text, _) => {
+        var at = 0
+        while at < text.size {
+          if text[at] == '*' { return outline }
+          is_any = text[at] == '?'
+          if text[at] == '\\' and at + 1 < text.size { at += 1 }
+          outline.push(if is_any { none } else { text[at] })
+          at += 1
+        }
+      }
+      :any_names => return outline
+    }
+
+    outline.push('/')
+  }
+
+  outline
+}
