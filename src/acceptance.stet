@@ -15,20 +15,57 @@ pub spec fn accepts(line: Rule, file: Names, named: [Name]?) -> Bool {
     and every owner in owners { line.owners.has(owner) }
 }
 
+// Whether `credit` accepts the file, and none of the later lines from `first` on does. A line with
+// a `?` is only tested against a path that isn't ASCII, so this doesn't say that it's never missed.
+pub spec fn is_credit(
+  credit: Int?,
+  lines: [Rule],
+  file: Names,
+  named: [Name]?,
+  first: Size,
+) -> Bool {
+  (if credit is some(at) { first <= at < lines.size and accepts(lines[at], file, named) })
+    and every later in first..lines.size {
+      if lines[later].pattern.is_bytewise_on(file) and accepts(lines[later], file, named) {
+        credit is some(at) and later <= at
+      }
+    }
+}
+
 // Gives the last line that accepts each file, so a later line never takes an acceptance away.
 pub fn find_credits(lines: [Rule], files: [Names], named: [[Name]?]) -> List<Int?> {
   proved require named.size == files.size
+  claim result.size == files.size
+  claim every file, credit in result { is_credit(credit, lines, files[file], named[file], 0) }
 
   by_name = NameIndex(lines, files)
   by_outline = OutlineIndex(lines, files)
   var credits: List<Int?> = List.filled(files.size, none)
   var tried = Set<(List<Step>, List<Name>)>()
   for at, line in reverse lines {
+    invariant credits.size == files.size
+    invariant every file, credit in credits {
+      is_credit(credit, lines, files[file], named[file], at)
+    }
+
+    invariant every key in tried {
+      any later in at..lines.size { key == (lines[later].pattern.steps, lines[later].owners) }
+    }
+
     // Names that can't be printed may all be drafted as the same line, such as /docs/????.txt.
     if not tried.add((line.pattern.steps, line.owners)) { continue }
 
+    spec before = credits
     listed = Set.of(line.owners)
-    for file in shorter(by_name.candidates(line.pattern, files), by_outline.candidates(at)) {
+    candidates = shorter(by_name.candidates(line.pattern, files), by_outline.candidates(at))
+    for done, file in candidates {
+      invariant credits.size == files.size and every other in 0..files.size {
+        is_new = before[other] is none
+          and candidates[..done].has(other)
+          and accepts(line, files[other], named[other])
+        credits[other] == if is_new { some(at) } else { before[other] }
+      }
+
       if credits[file] is none
           and named[file] is some(owners)
           and owners.all(owner => listed.has(owner))
@@ -47,6 +84,10 @@ fn shorter(one: [Int], other: [Int]) -> [Int] {
 
 // The lines that are credited with no file.
 pub fn unneeded(line_count: Size, credits: [Int?]) -> List<Int> {
+  claim every at: Int {
+    result.has(at) == (0 <= at < line_count and not credits.has(at))
+  }
+
   credited = Set.of(credits)
   List.filled_by(line_count, at => at).filter(at => not credited.has(at))
 }

@@ -112,6 +112,8 @@ pub fn Audit.new(inputs: Inputs) -> Audit {
 }
 
 fn credits_of(inputs: Inputs, winners: [Int?], standings: [Standing]) -> List<Int?> {
+  proved require winners.size == standings.size == inputs.files.size
+
   lines = inputs.accept_lines else return List.filled(winners.size, none)
   named: List<[Name]?> = List.filled_by(winners.size, file => {
     if standings[file] is :unowned { inputs.owners_named_by(winners[file]) } else { none }

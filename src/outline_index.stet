@@ -1,9 +1,11 @@
 // Narrows down the files that an accept line has to be tried on, by the path that it spells from
 // the top of the tree. A draft may have 100,000 lines, whose names are all common, or are escaped
 // and so have no key in a NameIndex.
-import ./pattern
+import ./pattern { begins_as, outline_of, slashed }
 import ./rules { Rule }
 import ./tree { Names }
+
+part proofs/outline_index
 
 // A trie of outlines. Its nodes are numbers, and its root is 0.
 type Edges = Map<(Int, u8?), Int>
@@ -11,34 +13,114 @@ type Edges = Map<(Int, u8?), Int>
 // `files_at` has the files whose paths begin with an outline, for the node at which each one ends.
 pub type OutlineIndex { ends: List<Int>, files_at: Map<Int, List<Int>> }
 
+pub spec fn OutlineIndex.describes(self, lines: [Rule], files: [Names]) -> Bool {
+  @ends.size == lines.size and every at, line in lines {
+    @files_at.get(@ends[at]) is some(listed)
+      and (every file in listed { 0 <= file < files.size })
+      and every file in 0..files.size {
+        if line.pattern.surely_covers(files[file]) { listed.has(file) }
+      }
+  }
+}
+
 pub fn OutlineIndex.new(lines: [Rule], files: [Names]) -> OutlineIndex {
+  claim result.describes(lines, files)
+
   var edges = Edges(), ends = List<Int>(), files_at = Map<Int, List<Int>>()
-  for line in lines {
+  for at, line in lines {
+    invariant ends.size == at and every _, listed in files_at { listed.is_empty() }
+    invariant every done in 0..at {
+      node_of(edges, outline_of(lines[done].pattern.steps)) == ends[done]
+        and files_at.has(ends[done])
+    }
+
+    spec before = edges
     end = add_outline(edit edges, line.pattern.outline())
+    prove every done in 0..at {
+      node_of(edges, outline_of(lines[done].pattern.steps)) == ends[done]
+    } by {
+      nodes_stay(before, edges, outline_of(lines[done].pattern.steps))
+    }
+
     ends.push(end)
     files_at[end] = []
   }
 
   for file, names in files {
-    for (node, _) in walk(edges, pattern.with_slashes(names)) {
-      if edit files_at.get(node) is some(listed) { listed.push(file) }
+    invariant every _, listed in files_at {
+      every each in listed { 0 <= each < file }
     }
+
+    invariant every at, line in lines {
+      files_at.get(ends[at]) is some(listed) and every done in 0..file {
+        if line.pattern.surely_covers(files[done]) { listed.has(done) }
+      }
+    }
+
+    reached = walk(edges, pattern.with_slashes(names))
+    prove every at, line in lines {
+      if line.pattern.surely_covers(names) {
+        reached.has((ends[at], outline_of(line.pattern.steps).size))
+      }
+    } by {
+      pattern.covered_path_begins_as_outline(line.pattern, names)
+      walk_follows_outline(edges, slashed(names), reached, outline_of(line.pattern.steps))
+    }
+
+    add_file(edit files_at, reached, file)
   }
 
   OutlineIndex { ends, files_at }
 }
 
+fn add_file(edit files_at: Map<Int, List<Int>>, reached: [(Int, Int)], file: Int) {
+  claim every node: Int { files_at.has(node) == (old files_at).has(node) }
+  claim every node, listed in files_at {
+    every other: Int {
+      listed.has(other)
+        == ((old files_at)[node].has(other)
+          or other == file and any each in reached { each.0 == node })
+    }
+  }
+
+  for done, (node, _) in reached {
+    invariant every key: Int { files_at.has(key) == (old files_at).has(key) }
+    invariant every key, listed in files_at {
+      every other: Int {
+        listed.has(other)
+          == ((old files_at)[key].has(other)
+            or other == file and any each in reached[..done] { each.0 == key })
+      }
+    }
+
+    if edit files_at.get(node) is some(listed) { listed.push(file) }
+  }
+}
+
 // Returns the node at which the outline ends.
 fn add_outline(edit edges: Edges, outline: [u8?]) -> Int {
+  claim node_of(edges, outline) == result and keeps_edges(old edges, edges)
+
   var node = 0
-  for byte in outline { node = edges.get_or_insert((node, byte), edges.size + 1) }
+  for at, byte in outline {
+    invariant node_of(edges, outline[..at]) == node and keeps_edges(old edges, edges)
+
+    spec before = edges
+    node = edges.get_or_insert((node, byte), edges.size + 1)
+    proof nodes_stay(before, edges, outline[..at])
+  }
+
   node
 }
 
 // Each node that a start of the path leads to, with the size of that start.
-fn walk(edges: Edges, path: [u8]) -> List<(Int, Size)> {
-  var reached: List<(Int, Size)> = [(0, 0)], done = 0
+fn walk(edges: Edges, path: [u8]) -> List<(Int, Int)> {
+  claim is_walked(edges, path, result, result.size)
+
+  var reached: List<(Int, Int)> = [(0, 0)], done = 0
   while done < reached.size {
+    invariant 0 <= done <= reached.size and is_walked(edges, path, reached, done)
+
     (node, at) = reached[done]
     done += 1
     if at == path.size { continue }
@@ -51,4 +133,5 @@ fn walk(edges: Edges, path: [u8]) -> List<(Int, Size)> {
   reached
 }
 
+// The files whose paths begin as the line with this index does.
 pub fn OutlineIndex.candidates(self, line: Int) -> [Int] { @files_at[@ends[line]] }

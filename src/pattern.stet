@@ -2,7 +2,11 @@
 import glob
 import ./tree { Names }
 
-part pattern_meaning, pattern_outline, proofs/pattern, proofs/pattern_meaning
+part pattern_meaning
+part pattern_outline
+part proofs/pattern
+part proofs/pattern_meaning
+part proofs/pattern_outline
 
 // A pattern is a list of steps, which have to use up all of a file's path between them.
 pub type Step =

@@ -3,8 +3,12 @@ part of pattern
 
 // Each name of the path, with a slash after it.
 pub fn with_slashes(names: [Text]) -> List<u8> {
+  claim result == slashed(names)
+
   var path = List<u8>()
-  for name in names {
+  for at, name in names {
+    invariant path + slashed(names[at..]) == slashed(names)
+
     path.extend(name)
     path.push('/')
   }
@@ -15,13 +19,21 @@ pub fn with_slashes(names: [Text]) -> List<u8> {
 // The bytes that the pattern spells up to its first star, with a slash after each name. A `?` is
 // none, and stands for one character. A pattern that applies at any depth has an empty outline.
 pub fn Pattern.outline(self) -> List<u8?> {
+  claim result == outline_of(@steps)
+
   var outline = List<u8?>()
-  for step in @steps {
+  for done, step in @steps {
+    invariant outline + outline_of(@steps[done..]) == outline_of(@steps)
+
     match step {
-      :exact(name) => for byte in name.bytes { outline.push(byte) }
+      :exact(name) => outline.append(name.bytes.map(byte => some(byte)))
       :wildcard(text, _) => {
         var at = 0
         while at < text.size {
+          invariant 0 <= at <= text.size
+          invariant outline + wildcard_outline(text.bytes[at..], outline_of(@steps[done + 1..]))
+            == outline_of(@steps)
+
           if text[at] == '*' { return outline }
           is_any = text[at] == '?'
           if text[at] == '\\' and at + 1 < text.size { at += 1 }
@@ -36,4 +48,16 @@ pub fn Pattern.outline(self) -> List<u8?> {
   }
 
   outline
+}
+
+// As in `is_bytewise`, a `?` in a name that isn't ASCII is left to the tests.
+pub spec fn Pattern.is_bytewise_on(self, file: [Text]) -> Bool { are_bytewise(@steps, file) }
+
+spec fn are_bytewise(steps: [Step], file: [Text]) -> Bool {
+  (every step in steps { not (step is :wildcard(text, _) and text.has('?')) })
+    or every name in file { name.bytes.is_ascii() }
+}
+
+pub spec fn Pattern.surely_covers(self, file: [Text]) -> Bool {
+  @is_bytewise_on(file) and spells(@steps, file)
 }
