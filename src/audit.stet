@@ -1,13 +1,15 @@
 // Applies the rules and the roster to a tree. The report only puts what's found here into words.
-import ./acceptance
+import ./acceptance { accepts, is_credit }
 import ./areas { Area, Standing, is_home }
 import ./fates { Fate, is_fate }
 import ./name_index { NameIndex }
-import ./ownership { are_winners, is_last_match }
+import ./ownership { are_winners, is_last_match, is_match }
 import ./roster { Roster }
 import ./rules { Rule }
 import ./syntax { Name }
 import ./tree { Names }
+
+part proofs/audit
 
 // `accept_lines` is none if no accept file was named.
 pub data Inputs {
@@ -23,6 +25,49 @@ pub spec fn Inputs.is_unowned(self, file: Names) -> Bool {
     if is_last_match(at, @rules, file, 0) {
       every name: Name { not @roster.is_reviewer(rule.owners, name) }
     }
+  }
+}
+
+// The file is unowned, and the line covers it and lists every owner that its deciding rule names.
+pub spec fn Inputs.is_accepted_by(self, line: Rule, file: Names) -> Bool {
+  @is_unowned(file) and is_match(line, file) and every at, rule in @rules {
+    if is_last_match(at, @rules, file, 0) {
+      every owner in rule.owners { line.owners.has(owner) }
+    }
+  }
+}
+
+pub spec fn Inputs.lines(self) -> [Rule] {
+  if @accept_lines is some(lines) { lines } else { [] }
+}
+
+pub spec fn Inputs.is_accepted(self, file: Names) -> Bool {
+  any line in @lines() { @is_accepted_by(line, file) }
+}
+
+pub spec fn Inputs.is_unaccepted(self, file: Names) -> Bool {
+  @is_unowned(file) and not @is_accepted(file)
+}
+
+// Either no accept line has a `?`, or every path is ASCII. That's always so without an accept file.
+pub spec fn Inputs.is_bytewise(self) -> Bool {
+  every line in @lines() {
+    every file in @files { line.pattern.is_bytewise_on(file) }
+  }
+}
+
+// Each file is credited only to a line that accepts it, and to the last such line.
+pub spec fn are_credits(credits: [Int?], inputs: Inputs) -> Bool {
+  credits.size == inputs.files.size and every file, credit in credits {
+    names = inputs.files[file]
+    (if credit is some(at) {
+      0 <= at < inputs.lines().size and inputs.is_accepted_by(inputs.lines()[at], names)
+    })
+      and every later, line in inputs.lines() {
+        if line.pattern.is_bytewise_on(names) and inputs.is_accepted_by(line, names) {
+          credit is some(at) and later <= at
+        }
+      }
   }
 }
 
@@ -91,6 +136,20 @@ pub fn Audit.new(inputs: Inputs) -> Audit {
   claim result.unowned_count() == inputs.files.count(file => inputs.is_unowned(file))
   claim result.gaps_add_up()
 
+  // None of the above depends on the accept file. Each unowned file is counted once more, as either
+  // accepted or not.
+  claim are_credits(result.credits, inputs), result.areas_hold_the_files()
+  claim result.count(are_accepted: true) + result.count(are_accepted: false)
+    == result.unowned_count()
+  claim if result.count(are_accepted: false) == 0 {
+    every file in inputs.files { not inputs.is_unaccepted(file) }
+  }
+
+  claim if inputs.is_bytewise() {
+    result.count(are_accepted: false) == inputs.files.count(file => inputs.is_unaccepted(file))
+      and result.count(are_accepted: true) == inputs.files.count(file => inputs.is_accepted(file))
+  }
+
   // Every rule is rightly said to win, to match nothing, or to be overridden.
   claim result.fates.size == inputs.rules.size
   claim every rule, fate in result.fates {
@@ -102,22 +161,36 @@ pub fn Audit.new(inputs: Inputs) -> Audit {
   by_rule = inputs.rules.map(rule => standing_of(inputs.roster, rule.owners))
   standings =
     winners.map(winner => if winner is some(rule) { by_rule[rule] } else { Standing.unowned })
-  Audit {
+  found = Audit {
     areas: areas.roll_up(inputs.files, standings),
     fates: fates.find_fates(inputs.rules, inputs.files, index, winners),
     credits: credits_of(inputs, winners, standings),
     winners,
     standings,
   }
+
+  proof counts_are_true(found, inputs, inputs.files.size)
+  found
 }
 
 fn credits_of(inputs: Inputs, winners: [Int?], standings: [Standing]) -> List<Int?> {
-  proved require winners.size == standings.size == inputs.files.size
+  proved require are_winners(winners, inputs.rules, inputs.files), standings.size == winners.size
+  proved require every file, standing in standings {
+    (standing is :unowned) == inputs.is_unowned(inputs.files[file])
+  }
+
+  claim are_credits(result, inputs)
 
   lines = inputs.accept_lines else return List.filled(winners.size, none)
   named: List<[Name]?> = List.filled_by(winners.size, file => {
     if standings[file] is :unowned { inputs.owners_named_by(winners[file]) } else { none }
   })
+
+  prove every file, names in inputs.files {
+    every line in lines {
+      accepts(line, names, named[file]) == inputs.is_accepted_by(line, names)
+    }
+  }
 
   acceptance.find_credits(lines, inputs.files, named)
 }
@@ -128,15 +201,58 @@ pub fn Inputs.owners_named_by(self, winner: Int?) -> [Name] {
 
 pub fn Audit.unowned_count(self) -> Int { @standings.count(standing => standing is :unowned) }
 
-pub fn Audit.accepted_count(self) -> Int { @credits.count(credit => credit is not none) }
+// Whether the file is unowned and accepted, or else unowned and not accepted.
+pub spec fn Audit.is_counted(self, file: Int, are_accepted: Bool) -> Bool {
+  0 <= file < min(@standings.size, @credits.size)
+    and @standings[file] is :unowned
+    and (@credits[file] is not none) == are_accepted
+}
 
-pub fn Audit.unaccepted_count(self) -> Int { @unowned_count() - @accepted_count() }
+pub spec fn Audit.count_before(self, end: Int, are_accepted: Bool) -> Int {
+  decreases end
+  claim result >= 0
+    and (result == 0) == every file in 0..end { not @is_counted(file, are_accepted) }
+
+  if end <= 0 { return 0 }
+  @count_before(end - 1, are_accepted) + Int(@is_counted(end - 1, are_accepted))
+}
+
+// How many of the unowned files are accepted, or else how many aren't.
+pub fn Audit.count(self, are_accepted: Bool) -> Int {
+  proved require @credits.size == @standings.size
+  claim never panics
+  claim terminates
+  claim result == @count_before(@standings.size, are_accepted)
+
+  var count = 0
+  for file, standing in @standings {
+    invariant count == @count_before(file, are_accepted) and count <= file
+
+    if standing is :unowned and (@credits[file] is not none) == are_accepted { count += 1 }
+  }
+
+  count
+}
 
 // Those of a gap's files that are accepted, or else those that aren't.
 pub fn Audit.part_of(self, files: [Int], are_accepted: Bool) -> List<Int> {
+  claim every file: Int {
+    result.has(file) == (files.has(file) and (@credits[file] is not none) == are_accepted)
+  }
+
   files.filter(file => (@credits[file] is not none) == are_accepted)
 }
 
 pub spec fn Audit.gaps_add_up(self) -> Bool {
   areas.unowned_total(@areas) == @unowned_count() and every _, listed in @areas { listed.size > 0 }
+}
+
+pub spec fn Audit.areas_hold_the_files(self) -> Bool {
+  @credits.size == @standings.size
+    and (every file in 0..@standings.size {
+      any _, listed in @areas { listed.has(file) }
+    })
+    and every area, listed in @areas {
+      every file in listed { @standings.get(file) == area.standing }
+    }
 }

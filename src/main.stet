@@ -112,6 +112,20 @@ fn read_inputs(options: Options) -> Inputs {
     }
   }
 
+  // So do the accept lines, and there are none unless a file was named.
+  claim if succeeds {
+    if options.accept is some(file) {
+      any io.read_text(path, _) returned text {
+        path == file.path()
+          and rules.parse(text) returns parsed
+          and result.accept_lines is some(lines)
+          and identical(lines, parsed)
+      }
+    } else {
+      result.accept_lines is none
+    }
+  }
+
   // The files come from a walk of the folder that was named, or from the whole list.
   claim if succeeds and options.folder is some(folder) {
     any io.walk(top, _, _) returned walked {
@@ -137,6 +151,7 @@ fn read_inputs(options: Options) -> Inputs {
       or (any io.read_text(path, _) returned text {
         path == options.rules.path() and rules.parse(text) fails
           or path == options.roster.path() and roster.parse(text) fails
+          or options.accept is some(file) and path == file.path() and rules.parse(text) fails
       })
       or tree.parse_list failed _
       or (any tree.parse_list returned files { files.is_empty() })
@@ -156,19 +171,26 @@ fn read_inputs(options: Options) -> Inputs {
   inputs
 }
 
+// Whether some file has no active reviewer, and isn't accepted.
 spec fn has_gap(inputs: Inputs) -> Bool {
   opaque
-  any file in inputs.files { inputs.is_unowned(file) }
+  any file in inputs.files { inputs.is_unaccepted(file) }
+}
+
+// A check never passes with a gap. That it fails only with one is proved as far as patterns are.
+spec fn is_exit_code(code: u8, inputs: Inputs) -> Bool {
+  if has_gap(inputs) { code == 1 } else { code == 0 or code == 1 and not inputs.is_bytewise() }
 }
 
 // What to print, and the exit code.
 fn judge(inputs: Inputs, output: Output) -> (Text, u8) {
   proved require tree.are_distinct_files(inputs.files)
-  claim result.1 == if has_gap(inputs) { 1 } else { 0 }
-  claim output is not :findings
-    or result.0.starts_with(
-      report.headline(inputs.files.count(file => inputs.is_unowned(file)), inputs.files.size)
+  claim is_exit_code(result.1, inputs)
+  claim if output is :findings and inputs.is_bytewise() {
+    result.0.starts_with(
+      report.headline(inputs, inputs.files.count(file => inputs.is_unaccepted(file)))
     )
+  }
 
   found = Audit(inputs)
   text = match output {
@@ -177,7 +199,7 @@ fn judge(inputs: Inputs, output: Output) -> (Text, u8) {
     :draft => draft.text(inputs, found)
   }
 
-  (text, if found.unaccepted_count() > 0 { exit_unowned } else { 0 })
+  (text, if found.count(are_accepted: false) > 0 { exit_unowned } else { 0 })
 }
 
 fn run(options: Options) -> u8 {
@@ -191,16 +213,15 @@ fn main() -> u8 {
   claim cli.report called or read_inputs called
   claim after read_inputs(_) returned _ { io.write_stdout called }
 
-  // A CI job passes only if every file has an active reviewer, or if it only asked for help.
+  // A CI job passes only if every file has an active reviewer or is accepted, or if it only asked
+  // for help.
   claim if result == 0 {
     cli.report returned 0
       or any read_inputs returned inputs { not inputs.files.is_empty() and not has_gap(inputs) }
   }
 
   claim if read_inputs returned _ and io.write_stdout returned _ {
-    every read_inputs returned inputs {
-      result == if has_gap(inputs) { 1 } else { 0 }
-    }
+    every read_inputs returned inputs { is_exit_code(result, inputs) }
   }
 
   // All that's printed is the answer for the inputs that were read, in the form that was asked for.

@@ -10,12 +10,18 @@ import ./rules { Rule }
 import ./syntax { Name }
 
 // The report's first line, which a CI job may read.
-pub spec fn headline(unowned: Int, total: Int) -> [u8] {
-  if unowned == 0 { return "Unowned: none\n" }
+pub spec fn headline(inputs: Inputs, unaccepted: Int) -> [u8] {
+  title = if inputs.accept_lines is none { "Unowned" } else { "Unowned and not accepted" }
+  heading(title, unaccepted, inputs.files.size)
+}
+
+spec fn heading(title: [u8], count: Int, total: Int) -> [u8] {
+  if count == 0 { return title + ": none\n" }
 
   noun = if total == 1 { "file" } else { "files" }
-  "Unowned: ".bytes
-    + decimal_with_commas(unowned)
+  title
+    + ": "
+    + decimal_with_commas(count)
     + " of "
     + decimal_with_commas(total)
     + " "
@@ -24,8 +30,8 @@ pub spec fn headline(unowned: Int, total: Int) -> [u8] {
 }
 
 pub fn findings(inputs: Inputs, found: Audit) -> Text {
-  proved require found.gaps_add_up()
-  claim result.starts_with(headline(found.unowned_count(), inputs.files.size))
+  proved require found.areas_hold_the_files()
+  claim result.starts_with(headline(inputs, found.count(are_accepted: false)))
 
   title = if inputs.accept_lines is none { "Unowned" } else { "Unowned and not accepted" }
   var sections: List<Text> = [
@@ -88,14 +94,22 @@ fn section(title: Str, total: Str, take rows: List<Row>, alignments: [Align]) ->
 fn share(count: Int, total: Int) -> Text { "{count.with_commas()} of {total.with_noun("file")}" }
 
 fn gaps(title: Str, inputs: Inputs, found: Audit, are_accepted: Bool) -> Text {
+  proved require found.areas_hold_the_files()
+  claim result.starts_with(heading(title, found.count(are_accepted), inputs.files.size))
+
   var rows = List<Row>()
   for area, files in found.areas {
+    invariant rows.is_empty() == every done, listed in found.areas {
+      _rest.has(done) or every file in listed { not found.is_counted(file, are_accepted) }
+    }
+
     if area.standing is :unowned {
       rows.append(gap_rows(inputs, found, area, found.part_of(files, are_accepted), files.size))
     }
   }
 
-  count = if are_accepted { found.accepted_count() } else { found.unaccepted_count() }
+  count = found.count(are_accepted)
+  prove rows.is_empty() == (count == 0)
   section(title, share(count, inputs.files.size), rows, [:left, :right])
 }
 

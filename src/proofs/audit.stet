@@ -1,0 +1,26 @@
+// Why the counts of accepted and other unowned files are the true ones.
+part of audit
+
+proof fn counts_are_true(found: Audit, inputs: Inputs, end: Int) {
+  require 0 <= end <= inputs.files.size == found.standings.size, are_credits(found.credits, inputs)
+  require every file, standing in found.standings {
+    (standing is :unowned) == inputs.is_unowned(inputs.files[file])
+  }
+
+  claim found.count_before(end, true) + found.count_before(end, false)
+    == found.standings[..end].count(standing => standing is :unowned)
+  claim if inputs.is_bytewise() {
+    found.count_before(end, false) == inputs.files[..end].count(file => inputs.is_unaccepted(file))
+      and found.count_before(end, true)
+        == inputs.files[..end].count(file => inputs.is_accepted(file))
+  }
+
+  decreases end
+
+  if end > 0 {
+    counts_are_true(found, inputs, end - 1)
+    prove if inputs.is_bytewise() {
+      (found.credits[end - 1] is not none) == inputs.is_accepted(inputs.files[end - 1])
+    }
+  }
+}
