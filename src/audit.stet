@@ -256,3 +256,14 @@ pub spec fn Audit.areas_hold_the_files(self) -> Bool {
       every file in listed { @standings.get(file) == area.standing }
     }
 }
+
+// Whoever deletes the lines that the report calls not needed, or only some of them, changes no
+// file's acceptance.
+pub proof fn unneeded_lines_can_be_deleted(inputs: Inputs, credits: [Int?], kept: List<Rule>) {
+  require are_credits(credits, inputs), inputs.is_bytewise()
+  require every line in kept { inputs.lines().has(line) }
+  require every at, line in inputs.lines() { kept.has(line) or not credits.has(at) }
+  claim every file in inputs.files {
+    Inputs { ..inputs, accept_lines: kept }.is_accepted(file) == inputs.is_accepted(file)
+  }
+}

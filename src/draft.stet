@@ -4,24 +4,47 @@ import ./syntax { Name }
 
 // One line for each gap that has a file that isn't accepted.
 pub fn text(inputs: Inputs, found: Audit) -> Text {
+  proved require found.areas_hold_the_files()
+
+  // There's something to add just if the check fails.
+  claim result.is_empty() == (found.count(are_accepted: false) == 0)
+
   var lines = ""
   for area, files in found.areas {
+    invariant lines.is_empty() == every done, listed in found.areas {
+      _rest.has(done) or every file in listed { not found.is_counted(file, false) }
+    }
+
     if area.standing is not :unowned { continue }
 
     unaccepted = found.part_of(files, are_accepted: false)
     if unaccepted.is_empty() { continue }
 
     lines.add(as_pattern(area.text()))
-    for owner in named_owners(inputs, found, unaccepted) { lines.add(" {as_word(owner)}") }
+    winners = unaccepted.map(file => found.winners[file])
+    for owner in named_owners(inputs, winners) { lines.add(" {as_word(owner)}") }
     lines.push('\n')
   }
 
   lines
 }
 
-fn named_owners(inputs: Inputs, found: Audit, files: [Int]) -> List<Name> {
+spec fn is_named_by(winner: Int?, inputs: Inputs, owner: Name) -> Bool {
+  winner is some(at) and inputs.rules.get(at) is some(rule) and rule.owners.has(owner)
+}
+
+fn named_owners(inputs: Inputs, winners: [Int?]) -> List<Name> {
+  claim every owner: Name {
+    result.has(owner) == any winner in winners { is_named_by(winner, inputs, owner) }
+  }
+
+  distinct = Set.of(winners).keys()
   var owners = Set<Name>()
-  for winner in Set.of(files.map(file => found.winners[file])) {
+  for done, winner in distinct {
+    invariant every owner: Name {
+      owners.has(owner) == any each in distinct[..done] { is_named_by(each, inputs, owner) }
+    }
+
     owners.extend(inputs.owners_named_by(winner))
   }
 
