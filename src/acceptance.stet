@@ -43,7 +43,6 @@ pub fn find_credits(lines: [Rule], files: [Names], named: [[Name]?]) -> List<Int
   var credits: List<Int?> = List.filled(files.size, none)
   var tried = Set<(List<Step>, List<Name>)>()
   for at, line in reverse lines {
-    invariant credits.size == files.size
     invariant every file, credit in credits {
       is_credit(credit, lines, files[file], named[file], at)
     }

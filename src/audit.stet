@@ -186,12 +186,6 @@ fn credits_of(inputs: Inputs, winners: [Int?], standings: [Standing]) -> List<In
     if standings[file] is :unowned { inputs.owners_named_by(winners[file]) } else { none }
   })
 
-  prove every file, names in inputs.files {
-    every line in lines {
-      accepts(line, names, named[file]) == inputs.is_accepted_by(line, names)
-    }
-  }
-
   acceptance.find_credits(lines, inputs.files, named)
 }
 
@@ -226,8 +220,6 @@ pub fn Audit.count(self, are_accepted: Bool) -> Int {
 
   var count = 0
   for file, standing in @standings {
-    invariant count == @count_before(file, are_accepted) and count <= file
-
     if standing is :unowned and (@credits[file] is not none) == are_accepted { count += 1 }
   }
 

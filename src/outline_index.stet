@@ -119,6 +119,7 @@ fn walk(edges: Edges, path: [u8]) -> List<(Int, Int)> {
 
   var reached: List<(Int, Int)> = [(0, 0)], done = 0
   while done < reached.size {
+    // The list is its own queue, and the items from `done` on have yet to be followed.
     invariant 0 <= done <= reached.size and is_walked(edges, path, reached, done)
 
     (node, at) = reached[done]

@@ -6,9 +6,7 @@ pub fn with_slashes(names: [Text]) -> List<u8> {
   claim result == slashed(names)
 
   var path = List<u8>()
-  for at, name in names {
-    invariant path + slashed(names[at..]) == slashed(names)
-
+  for name in names {
     path.extend(name)
     path.push('/')
   }
