@@ -1,5 +1,5 @@
 // Applies the rules and the roster to a tree. The report only puts what's found here into words.
-import ./acceptance { accepts, is_credit }
+import ./acceptance
 import ./areas { Area, Standing, is_home }
 import ./fates { Fate, is_fate }
 import ./name_index { NameIndex }

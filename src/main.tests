@@ -178,7 +178,8 @@ test "a tree that's missing, empty or partly unreadable gives no report" with sc
 test "whichever read fails, the report is whole or there's none" with scenarios {
   with_repo(["a", "b/c", "b/d/e"], "* @all\ne @bo", () => {
     write_file("list", "a\nb/c\nb/d/e\n")
-    command = "{each("repo", "--files-from list")} {inputs}"
+    write_file("accepted", "/a\n")
+    command = "{each("repo", "--files-from list")} {inputs}{each("", " --accept accepted")}"
     whole = run_command(command)
     expect whole.exit_code == 1
 
