@@ -38,6 +38,9 @@ None.
   aren't accepted name, once each, in lower case and sorted.
 - In a draft's path, a backslash goes before each space, `*`, `?` and backslash. Each character or
   invalid byte that the report would replace or leave out becomes `?`.
+- A draft never begins with a line break, so the file that it's added to has to end with one.
+- A Greek question mark in a name is folded to `;`, and a draft writes it back as the question mark,
+  since a name with `;` would be refused.
 - `--draft-accept` is refused together with `--each-file`.
 - An option that's given twice is refused, since one of its files would be ignored.
 - Hidden files count, and anything named .git doesn't. A link counts as one file and isn't followed.

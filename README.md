@@ -25,8 +25,9 @@ It prints:
     Names not in the roster: 1
       @dee  line 3
 
-It exits with 0 if every file has an active reviewer, with 1 if some don't, and with 2 if it can't
-tell. `--each-file` lists every file with its deciding rule and its reviewers, in place of the report.
+It exits with 0 if every file has an active reviewer or is [accepted](#accepting-known-gaps), with 1
+if not, and with 2 if it can't tell. `--each-file` lists every file with its deciding rule and its
+reviewers, in place of the report.
 
 A folder is read as it is on disk, with any build output. To check only what git tracks:
 
@@ -36,7 +37,8 @@ A million files under 5,000 rules take about 2 seconds and 450 MB, if nearly eve
 folder of its own or a kind of file. 500 rules such as `*.js` or `**/*.min.js` add next to nothing.
 Other wildcards, such as `*_test.go`, are tried on every file unless the rule also names a folder,
 and each hundred of those add 15 to 20 seconds. Teams are expanded once for each rule, so 5,000
-rules that all name a team of 10,000 people add 5 to 10 seconds.
+rules that all name a team of 10,000 people add 5 to 10 seconds. An accept file that's a draft of
+100,000 lines about doubles the time of a run. Its other lines cost what they would as rules.
 
 ## The ownership file
 Each line has a pattern and then its owners, as in GitHub's CODEOWNERS. The last rule that matches a
@@ -73,17 +75,52 @@ A `team` line has the team's name and then its members, who are people or teams.
 any order, and a team may take several. If someone has two names, make one a team of the other, as
 in `team ana@acme.example @ana`, so that they count as one person.
 
+## Accepting known gaps
+`--accept FILE` lists the gaps that you know of, so that only new ones fail the check. Begin with a
+draft, which has a line for each gap:
+
+    out/unowned example/repo --rules example/owners --roster example/roster --draft-accept > accepted
+
+That exits as the report would, here with 1, and writes:
+
+    /NOTICE
+    /legacy/ @acme/platform
+
+The file is written like the ownership file, and may be empty. A line accepts an unowned file if its
+pattern covers the file, and that one line lists every owner that the file's deciding rule names. So
+`/vendor/` accepts the files there that have no rule, or whose rule names nobody. If Bo's
+`/vendor/patches/` loses its reviewer, that still fails, until a line such as `/vendor/ @bo` accepts
+it. Names ignore case, teams aren't expanded, and extra names do no harm. A later line never takes an
+acceptance away.
+
+Read the draft, since a folder's line also accepts the files that are added there later, and a `?`,
+which stands in for a character that can't be printed, fits any other too. Then commit it, with a
+rule that gives it an owner, and have CI run:
+
+    set -o pipefail
+    git ls-files -z | unowned --files-from - --rules CODEOWNERS --roster roster --accept accepted
+
+The report now begins with `Unowned and not accepted`, which are the files that fail the check. It
+ends with `Unowned but accepted` and `Accept lines not needed`. To keep the file up:
+- When a new gap fails the check, give it an owner. Or accept it, by running the same command with
+  `--draft-accept >> accepted`, which adds lines only for what isn't accepted yet. The file has to
+  end with a line break first.
+- Delete the lines that aren't needed, or they'll accept a gap that comes back. They're only advice,
+  and can all go at once. Each file is credited to the last line that accepts it, which
+  `--each-file` shows, and a line isn't needed if it's credited with none.
+
 ## What's proved
 These hold in every run that finishes. The first group is about reading the inputs:
 - The entries come from a walk of the folder that was named, or are all those of the list. Of them,
   each file is kept once, and no folder or git data is kept.
 - A list with NUL bytes is refused if it doesn't end with one, or is marked as UTF-16. An entry is
   refused just if it's absolute, has `..` in it, or is a line that's quoted or has a stray CR.
-- The rules and the roster come from the files that were named for them. Each line is split into
-  words and a comment as described above, and keeps its number. A file with a stray CR is refused.
+- The rules, the roster and any accept lines come from the files that were named for them. Each line
+  is split into words and a comment as described above, and keeps its number. A file with a stray CR
+  is refused.
 - Each line of the ownership file that has words is one rule, in order, with that line's pattern
   and owners. A line is refused just if it's taken for a heading, its pattern is refused, or an
-  owner isn't a name.
+  owner isn't a name. The same goes for the accept file.
 - A pattern that begins with `[` or `^[` and ends with `]` is always taken for a heading. One that
   begins with neither never is.
 - A pattern covers the files that the table above says, except that a pattern with `?` is proved
@@ -92,7 +129,7 @@ These hold in every run that finishes. The first group is about reading the inpu
   who's marked as departed never reviews. The roster's lines are refused just if one is malformed
   or they give a name two roles.
 - Nothing else stops the inputs being read, except an empty tree or a read that fails, as it does for
-  rules or a roster that aren't UTF-8.
+  rules, a roster or an accept file that aren't UTF-8.
 
 The second is about the answer:
 - The last rule that matches a file decides it, and a file that no rule matches is unowned.
@@ -103,11 +140,20 @@ The second is about the answer:
   No folder is called unowned while somebody answers for a file in it.
 - Each rule is rightly said to win, to match nothing or to be overridden, and by which rules.
   Deleting a rule that matches nothing or never wins changes no file's owners.
-- The report's first line gives the true number of unowned files, and the gaps that were found add
-  up to it.
-- Once the command line is accepted, the exit code is 1 if a file is unowned, and 0 if none is. If
-  reading the inputs fails, there's no report and the code is 2. It's also 2 if the report can't be
-  written. An empty tree never gives 0.
+- The gaps that were found add up to the true number of unowned files. Without `--accept`, the
+  report's first line gives that number.
+- All of that holds whatever the accept file says, so accepting changes nobody's ownership.
+- A file is accepted only if it's unowned, and one line both covers it and lists every owner that
+  its rule names. Each unowned file is counted once, as accepted or not.
+- Once the command line is understood, the exit code is 1 if a file is unowned and not accepted.
+  Without `--accept`, it's 0 if none is. If reading the inputs fails, there's no report and the code
+  is 2. It's also 2 if the report can't be written. An empty tree never gives 0.
+
+The third group is proved unless an accept line has a `?` and some path isn't ASCII:
+- Every file that a line accepts is found, and is credited to the last such line.
+- The report's first line gives the true number of unowned files that aren't accepted, and the exit
+  code is 0 if there are none.
+- Deleting the lines that are credited with no file changes no file's acceptance.
 
 ## What's only tested
 - That the walk enters every folder but git's, and that an unreadable subfolder stops the run. The
@@ -116,12 +162,15 @@ The second is about the answer:
   name, and the library's folding of case.
 - Telling a heading with spaces from a pattern such as `[id].tsx`.
 - `?` against a name that isn't ASCII, and just which backslashes get a pattern refused.
+- The text of a draft, and that adding it makes the check pass. That's tried on generated trees with
+  odd names, and with every character in an owner's name.
 - The report after its first line, `--each-file`, the widths of their columns, the command line and
   the error messages.
-- Speed. test/large.sh times a million files with and without 500 rules such as `*.js`.
+- Speed. test/large.sh times a million files with and without 500 rules such as `*.js`, and
+  test/large_draft.sh times them with drafts of 100,000 lines.
 
-The whole report, `--each-file` and the exit code are compared with an independent model, on
-generated trees, rules and rosters. Lists of files and short patterns have models of their own, and
-test/git.sh compares about 300 patterns with git's reading of them.
+The whole report, `--each-file`, the draft and the exit code are compared with an independent model,
+on generated trees, rules, rosters and accept files. Lists of files and short patterns have models of
+their own, and test/git.sh compares about 300 patterns with git's reading of them.
 
 Indexes and arithmetic that the compiler can't prove safe are checked at run time.
