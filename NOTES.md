@@ -1,26 +1,35 @@
 # Notes
 
 ## Open questions
-None.
+- Should `--only` shorten the lists of dead rules and of accept lines that aren't needed? Its ticket
+  has the report be about the folder alone. But a line that does nothing there may be all that owns or
+  accepts a file elsewhere, and whoever deleted it would break rule 6 or 14. So those lists are about
+  the whole tree, as they are without the option. Leaving out the dead rules that have nothing to do
+  with the folder would be safe, but rule 6 would have to lose its "exactly".
 
 ## Rules that must always hold
 1. The last rule that matches a file alone decides its owners, even if that rule names nobody.
 2. Only active people review. A team with no active members, however deeply nested, is nobody, and
    an active member is never overlooked, however deeply nested.
 3. Every unowned file is counted exactly once, under the highest folder that is wholly unowned, or
-   else by itself, and as either accepted or not.
+   else by itself, and as either accepted or not. With `--only`, that goes for the files in its
+   folder, no other file is counted, and no gap or area is higher than that folder.
 4. A folder is never called unowned if somebody answers for a file in it.
 5. A file depends on one person exactly when it has one active reviewer, however many teams lead
    to them.
 6. A rule is listed as dead exactly when it decides no file, so deleting it changes no file's owners.
+   That means any file of the tree, even with `--only`.
 7. Input that can't be read or understood stops the run. It never gives a report with parts missing.
 8. A check exits with 0 only if there are files, and each has an active reviewer or is accepted.
+   With `--only`, those are the files in its folder.
 9. An ownership file or an accept file with a section heading never gets a report.
 10. No path or name is ever shortened, and a long one pads no other row past 60.
 11. No file is accepted by a line that leaves out an owner that its rule names.
 12. Accepting changes nobody's ownership.
 13. Adding the draft to the accept file makes the same check pass.
-14. Deleting all the accept lines that aren't needed changes no file's acceptance.
+14. Deleting all the accept lines that aren't needed changes no file's acceptance, even outside
+    the folder of `--only`.
+15. A file has the same deciding rule, reviewers and acceptance with `--only` as without it.
 
 ## Other rules
 - A name that the roster doesn't list counts as nobody, and the report names it.
@@ -42,7 +51,11 @@ None.
 - A Greek question mark in a name is folded to `;`, and a draft writes it back as the question mark,
   since a name with `;` would be refused.
 - `--draft-accept` is refused together with `--each-file`.
-- An option that's given twice is refused, since one of its files would be ignored.
+- An option that's given twice is refused, since one of its values would be ignored.
+- In the path of `--only`, a `.` and an extra slash are passed over, as they are in a list of files.
+  A `..` isn't followed, so a path that has one holds no files, and is refused.
+- With `--only`, the whole tree is still read, so a folder that can't be read or a bad entry of the
+  list stops the run wherever it is. Names that aren't in the roster are listed wherever they're used.
 - Hidden files count, and anything named .git doesn't. A link counts as one file and isn't followed.
   An empty folder is never a gap.
 - A tree with no files is refused, so that a wrong folder or an empty pipe can't pass. A list
