@@ -1,6 +1,6 @@
 // Rolls files up into the highest folders in which all of the files stand alike.
 import ./syntax { Name }
-import ./tree { Names, is_inside }
+import ./tree { Names, is_inside, is_within }
 
 // How many active people answer for a file: none, just one, or more.
 pub type Standing = unowned | one_person(Name) | several_people
@@ -20,15 +20,24 @@ pub spec fn is_wholly(
 }
 
 // Whether the area is the file's highest folder that wholly stands as it does, or else the file.
-pub spec fn is_home(area: Area, file: Int, files: [Names], standings: [Standing]) -> Bool {
+// Only a file within `top` has a home, and it's never higher than `top`.
+pub spec fn is_home(
+  area: Area,
+  file: Int,
+  files: [Names],
+  standings: [Standing],
+  top: [Text],
+) -> Bool {
   0 <= file < files.size
+    and is_within(files[file], top)
+    and top.is_prefix_of(area.path)
     and standings.get(file) == area.standing
     and if area.is_folder {
       is_inside(files[file], area.path) and is_wholly(area.standing, area.path, files, standings)
     } else {
       files[file] == area.path
     }
-    and every depth in 0..area.path.size {
+    and every depth in top.size..area.path.size {
       not is_wholly(area.standing, area.path[..depth], files, standings)
     }
 }
@@ -37,22 +46,30 @@ pub spec fn unowned_total(areas: Map<Area, List<Int>>) -> Int {
   areas.entry_list().sum(entry => if entry.key.standing is :unowned { entry.value.size } else { 0 })
 }
 
-// Gives the files of each area, in the order of `files`.
-pub fn roll_up(files: [Names], standings: [Standing]) -> Map<Area, List<Int>> {
+// How many of the files before `end` are within `top` and unowned.
+pub spec fn unowned_before(end: Int, files: [Names], standings: [Standing], top: [Text]) -> Int {
+  range_list(0, min(end, files.size))
+    .count(file => is_within(files[file], top) and standings.get(file) == :unowned)
+}
+
+// Gives the files of each area within the folder `top`, in the order of `files`.
+pub fn roll_up(files: [Names], standings: [Standing], top: [Text]) -> Map<Area, List<Int>> {
   proved require files.size == standings.size
 
-  // Every file is listed under its home, and only there.
+  // Every file within `top` is listed under its home, and only there.
   claim every file in 0..files.size {
-    any _, listed in result { listed.has(file) }
+    if is_within(files[file], top) {
+      any _, listed in result { listed.has(file) }
+    }
   }
 
   claim every area, listed in result {
-    listed.size > 0 and every file in listed { is_home(area, file, files, standings) }
+    listed.size > 0 and every file in listed { is_home(area, file, files, standings, top) }
   }
 
   // The counts add up, so no file is listed twice.
-  claim result.values().sum(listed => listed.size) == files.size
-  claim unowned_total(result) == standings.count(standing => standing is :unowned)
+  claim result.values().sum(listed => listed.size) == files.count(file => is_within(file, top))
+  claim unowned_total(result) == unowned_before(files.size, files, standings, top)
 
   // No folder is called unowned while somebody answers for a file in it.
   claim every area, _ in result {
@@ -67,17 +84,22 @@ pub fn roll_up(files: [Names], standings: [Standing]) -> Map<Area, List<Int>> {
   var areas = Map<Area, List<Int>>()
   for file in 0..files.size {
     invariant every done in 0..file {
-      any _, listed in areas { listed.has(done) }
+      if is_within(files[done], top) {
+        any _, listed in areas { listed.has(done) }
+      }
     }
 
     invariant every area, listed in areas {
-      listed.size > 0 and every each in listed { is_home(area, each, files, standings) }
+      listed.size > 0 and every each in listed { is_home(area, each, files, standings, top) }
     }
 
-    invariant areas.values().sum(listed => listed.size) == file
-    invariant unowned_total(areas) == standings[..file].count(standing => standing is :unowned)
+    invariant areas.values().sum(listed => listed.size)
+      == files[..file].count(done => is_within(done, top))
+    invariant unowned_total(areas) == unowned_before(file, files, standings, top)
 
-    areas.get_or_insert(home(file, files, standings, folders), []).push(file)
+    if is_within(files[file], top) {
+      areas.get_or_insert(home(file, files, standings, top, folders), []).push(file)
+    }
   }
 
   areas
@@ -138,14 +160,20 @@ fn survey_folders(files: [Names], standings: [Standing]) -> Map<[Text], Folder> 
   folders
 }
 
-fn home(file: Int, files: [Names], standings: [Standing], folders: Map<[Text], Folder>) -> Area {
-  proved require 0 <= file < files.size == standings.size
+fn home(
+  file: Int,
+  files: [Names],
+  standings: [Standing],
+  top: [Text],
+  folders: Map<[Text], Folder>,
+) -> Area {
+  proved require 0 <= file < files.size == standings.size, is_within(files[file], top)
   proved require is_survey(folders, files, standings, files.size)
-  claim is_home(result, file, files, standings)
+  claim is_home(result, file, files, standings, top)
 
   names = files[file]
   standing = standings[file]
-  for depth in 0..names.size {
+  for depth in top.size..names.size {
     if not folders[names[..depth]].is_mixed {
       return Area { path: names[..depth], is_folder: true, standing }
     }

@@ -1,8 +1,8 @@
 import tasks
 
 // Each area that has the wanted standing, with its number of files.
-fn areas_of(wanted: Standing, files: [(Str, Standing)]) -> Text {
-  roll_up(files.map(file => tree.split_path(file.0)), files.map(file => file.1))
+fn areas_of(wanted: Standing, files: [(Str, Standing)], top: Names = []) -> Text {
+  roll_up(files.map(file => tree.split_path(file.0)), files.map(file => file.1), top)
     .filter_map((area, listed) => if area.standing == wanted {
       "{area.text()}={listed.size}"
     } else {
@@ -38,6 +38,34 @@ test "a folder depends on one person only if it's the same person throughout" {
 }
 
 expect areas_of(:unowned, []) == ""
+
+test "no area is higher than the folder that's rolled up" {
+  standing = each(Standing.unowned, Standing.one_person("@ana"))
+  expect areas_of(
+    standing,
+    [("a/b/1", standing), ("a/b/c/2", standing), ("a/3", standing)],
+    ["a", "b"],
+  ) == "/a/b/=2"
+}
+
+test "only the files in that folder are listed" {
+  expect areas_of(
+    :unowned,
+    [
+      ("a/1", :unowned),
+      ("a/b/2", :several_people),
+      ("a/c/3", :unowned),
+      ("A/4", :unowned),
+      ("ab/5", :unowned),
+      ("b/a/6", :unowned),
+    ],
+    ["a"],
+  ) == "/a/1=1 /a/c/=1"
+}
+
+test "a file isn't a folder that holds itself" {
+  expect areas_of(:unowned, [("a", :unowned)], ["a"]) == ""
+}
 
 // Anybody who can add a file can add one of these, since its path is under 4,096 bytes.
 test "a few deep paths don't use up the memory" {

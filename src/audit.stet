@@ -125,7 +125,8 @@ pub fn Audit.new(inputs: Inputs) -> Audit {
 
   claim result.areas.values().sum(listed => listed.size) == inputs.files.size
   claim every area, listed in result.areas {
-    listed.size > 0 and every file in listed { is_home(area, file, inputs.files, result.standings) }
+    listed.size > 0
+      and every file in listed { is_home(area, file, inputs.files, result.standings, []) }
   }
 
   // The total is the number of files that nobody answers for, and the gaps add up to it.
@@ -162,7 +163,7 @@ pub fn Audit.new(inputs: Inputs) -> Audit {
   standings =
     winners.map(winner => if winner is some(rule) { by_rule[rule] } else { Standing.unowned })
   found = Audit {
-    areas: areas.roll_up(inputs.files, standings),
+    areas: areas.roll_up(inputs.files, standings, []),
     fates: fates.find_fates(inputs.rules, inputs.files, index, winners),
     credits: credits_of(inputs, winners, standings),
     winners,

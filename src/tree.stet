@@ -24,6 +24,13 @@ pub spec fn is_inside(file: Names, folder: [Text]) -> Bool {
   folder.size < file.size and file[..folder.size] == folder
 }
 
+// Whether the file is in the folder, at any depth. The top of the tree holds every file.
+pub fn is_within(file: Names, folder: [Text]) -> Bool {
+  claim result == (folder.is_empty() or is_inside(file, folder))
+
+  folder.is_empty() or file.size > folder.size and file.starts_with(folder)
+}
+
 // A path that has another inside it is a folder.
 pub spec fn is_file_among(paths: [Names], path: Names) -> Bool {
   paths.has(path) and every other in paths { not is_inside(other, path) }
