@@ -7,17 +7,23 @@ import ./ownership { are_winners, is_last_match, is_match }
 import ./roster { Roster }
 import ./rules { Rule }
 import ./syntax { Name }
-import ./tree { Names }
+import ./tree { Names, is_within }
 
 part proofs/audit
 
-// `accept_lines` is none if no accept file was named.
+// `files` is the whole tree, and only those within `folder` are checked. `accept_lines` is none if
+// no accept file was named.
 pub data Inputs {
   files: List<Names>,
   rules: List<Rule>,
   roster: Roster,
   accept_lines: List<Rule>? = none,
+  folder: Names = [],
 }
+
+pub fn Inputs.is_checked(self, file: Names) -> Bool { is_within(file, @folder) }
+
+pub fn Inputs.checked_count(self) -> Int { @files.count(file => @is_checked(file)) }
 
 // Either no rule matches the file, or the last one that does leads to no active person.
 pub spec fn Inputs.is_unowned(self, file: Names) -> Bool {
@@ -49,6 +55,10 @@ pub spec fn Inputs.is_unaccepted(self, file: Names) -> Bool {
   @is_unowned(file) and not @is_accepted(file)
 }
 
+pub spec fn Inputs.fails_check(self, file: Names) -> Bool {
+  @is_checked(file) and @is_unaccepted(file)
+}
+
 // Either no accept line has a `?`, or every path is ASCII. That's always so without an accept file.
 pub spec fn Inputs.is_bytewise(self) -> Bool {
   every line in @lines() {
@@ -71,9 +81,11 @@ pub spec fn are_credits(credits: [Int?], inputs: Inputs) -> Bool {
   }
 }
 
-// `winners`, `standings` and `credits` have an item for each file, and `fates` has one for each
-// rule.
+// `are_checked`, `winners`, `standings` and `credits` have an item for each file of the tree, and
+// `fates` has one for each rule. Only the areas and the counts leave out the files that aren't
+// checked, since a rule or an accept line that does nothing in one folder may be needed in another.
 pub data Audit {
+  are_checked: List<Bool>,
   winners: List<Int?>,
   standings: List<Standing>,
   credits: List<Int?>,  // the accept line that the file is credited to, if it's accepted
@@ -118,23 +130,26 @@ pub fn Audit.new(inputs: Inputs) -> Audit {
     }
   }
 
-  // Each file is counted exactly once, in its home.
-  claim every file in 0..inputs.files.size {
-    any _, listed in result.areas { listed.has(file) }
+  // Each file that's checked is counted exactly once, in its home, and no other file is counted.
+  claim result.are_checked == inputs.files.map(file => inputs.is_checked(file))
+  claim every file, names in inputs.files {
+    inputs.is_checked(names) == any _, listed in result.areas { listed.has(file) }
   }
 
-  claim result.areas.values().sum(listed => listed.size) == inputs.files.size
+  claim result.areas.values().sum(listed => listed.size) == inputs.checked_count()
   claim every area, listed in result.areas {
-    listed.size > 0
-      and every file in listed { is_home(area, file, inputs.files, result.standings, []) }
+    listed.size > 0 and every file in listed {
+      is_home(area, file, inputs.files, result.standings, inputs.folder)
+    }
   }
 
-  // The total is the number of files that nobody answers for, and the gaps add up to it.
+  // The total is the number of those files that nobody answers for, and the gaps add up to it.
   claim every file, standing in result.standings {
     (standing is :unowned) == inputs.is_unowned(inputs.files[file])
   }
 
-  claim result.unowned_count() == inputs.files.count(file => inputs.is_unowned(file))
+  claim result.unowned_count()
+    == inputs.files.count(file => inputs.is_checked(file) and inputs.is_unowned(file))
   claim result.gaps_add_up()
 
   // None of the above depends on the accept file. Each unowned file is counted once more, as either
@@ -143,15 +158,16 @@ pub fn Audit.new(inputs: Inputs) -> Audit {
   claim result.count(are_accepted: true) + result.count(are_accepted: false)
     == result.unowned_count()
   claim if result.count(are_accepted: false) == 0 {
-    every file in inputs.files { not inputs.is_unaccepted(file) }
+    every file in inputs.files { not inputs.fails_check(file) }
   }
 
   claim if inputs.is_bytewise() {
-    result.count(are_accepted: false) == inputs.files.count(file => inputs.is_unaccepted(file))
-      and result.count(are_accepted: true) == inputs.files.count(file => inputs.is_accepted(file))
+    result.count(are_accepted: false) == inputs.files.count(file => inputs.fails_check(file))
+      and result.count(are_accepted: true)
+        == inputs.files.count(file => inputs.is_checked(file) and inputs.is_accepted(file))
   }
 
-  // Every rule is rightly said to win, to match nothing, or to be overridden.
+  // Every rule is rightly said to win, to match nothing, or to be overridden, in the whole tree.
   claim result.fates.size == inputs.rules.size
   claim every rule, fate in result.fates {
     is_fate(fate, rule, inputs.rules, inputs.files, result.winners)
@@ -163,7 +179,8 @@ pub fn Audit.new(inputs: Inputs) -> Audit {
   standings =
     winners.map(winner => if winner is some(rule) { by_rule[rule] } else { Standing.unowned })
   found = Audit {
-    areas: areas.roll_up(inputs.files, standings, []),
+    are_checked: inputs.files.map(file => inputs.is_checked(file)),
+    areas: areas.roll_up(inputs.files, standings, inputs.folder),
     fates: fates.find_fates(inputs.rules, inputs.files, index, winners),
     credits: credits_of(inputs, winners, standings),
     winners,
@@ -194,11 +211,17 @@ pub fn Inputs.owners_named_by(self, winner: Int?) -> [Name] {
   if winner is some(rule) { @rules[rule].owners } else { [] }
 }
 
-pub fn Audit.unowned_count(self) -> Int { @standings.count(standing => standing is :unowned) }
+pub spec fn Audit.unowned_before(self, end: Int) -> Int {
+  range_list(0, end)
+    .count(file => @are_checked.get(file) == true and @standings.get(file) == :unowned)
+}
 
-// Whether the file is unowned and accepted, or else unowned and not accepted.
+pub spec fn Audit.unowned_count(self) -> Int { @unowned_before(@standings.size) }
+
+// Whether the file is checked and unowned, and is accepted or else isn't.
 pub spec fn Audit.is_counted(self, file: Int, are_accepted: Bool) -> Bool {
   0 <= file < min(@standings.size, @credits.size)
+    and @are_checked.get(file) == true
     and @standings[file] is :unowned
     and (@credits[file] is not none) == are_accepted
 }
@@ -212,16 +235,20 @@ pub spec fn Audit.count_before(self, end: Int, are_accepted: Bool) -> Int {
   @count_before(end - 1, are_accepted) + Int(@is_counted(end - 1, are_accepted))
 }
 
-// How many of the unowned files are accepted, or else how many aren't.
+// How many of the unowned files that are checked are accepted, or else how many aren't.
 pub fn Audit.count(self, are_accepted: Bool) -> Int {
-  proved require @credits.size == @standings.size
+  proved require @credits.size == @standings.size == @are_checked.size
   claim never panics
   claim terminates
   claim result == @count_before(@standings.size, are_accepted)
 
   var count = 0
   for file, standing in @standings {
-    if standing is :unowned and (@credits[file] is not none) == are_accepted { count += 1 }
+    if @are_checked[file]
+        and standing is :unowned
+        and (@credits[file] is not none) == are_accepted {
+      count += 1
+    }
   }
 
   count
@@ -241,9 +268,9 @@ pub spec fn Audit.gaps_add_up(self) -> Bool {
 }
 
 pub spec fn Audit.areas_hold_the_files(self) -> Bool {
-  @credits.size == @standings.size
-    and (every file in 0..@standings.size {
-      any _, listed in @areas { listed.has(file) }
+  @credits.size == @standings.size == @are_checked.size
+    and (every file, is_checked in @are_checked {
+      is_checked == any _, listed in @areas { listed.has(file) }
     })
     and every area, listed in @areas {
       every file in listed { @standings.get(file) == area.standing }

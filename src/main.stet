@@ -171,10 +171,10 @@ fn read_inputs(options: Options) -> Inputs {
   inputs
 }
 
-// Whether some file has no active reviewer, and isn't accepted.
+// Whether some file that's checked has no active reviewer, and isn't accepted.
 spec fn has_gap(inputs: Inputs) -> Bool {
   opaque
-  any file in inputs.files { inputs.is_unaccepted(file) }
+  any file in inputs.files { inputs.fails_check(file) }
 }
 
 // A check never passes with a gap. That it fails only with one is proved as far as patterns are.
@@ -188,7 +188,7 @@ fn judge(inputs: Inputs, output: Output) -> (Text, u8) {
   claim is_exit_code(result.1, inputs)
   claim if output is :findings and inputs.is_bytewise() {
     result.0.starts_with(
-      report.headline(inputs, inputs.files.count(file => inputs.is_unaccepted(file)))
+      report.headline(inputs, inputs.files.count(file => inputs.fails_check(file)))
     )
   }
 

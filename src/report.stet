@@ -12,7 +12,7 @@ import ./syntax { Name }
 // The report's first line, which a CI job may read.
 pub spec fn headline(inputs: Inputs, unaccepted: Int) -> [u8] {
   title = if inputs.accept_lines is none { "Unowned" } else { "Unowned and not accepted" }
-  heading(title, unaccepted, inputs.files.size)
+  heading(title, unaccepted, inputs.checked_count())
 }
 
 spec fn heading(title: [u8], count: Int, total: Int) -> [u8] {
@@ -50,11 +50,14 @@ pub fn findings(inputs: Inputs, found: Audit) -> Text {
   sections.join("\n")
 }
 
-// One row for each file, with the rule that decides it and the people who really answer for it.
+// One row for each file that's checked, with the rule that decides it and the people who really
+// answer for it.
 pub fn each_file(inputs: Inputs, found: Audit) -> Text {
   var people_by_rule = Map<Int, Text>()
   var rows = List<Row>()
   for file, names in inputs.files {
+    if not found.are_checked[file] { continue }
+
     path = "/" + names.join("/")
     var row: Row = match found.winners[file] {
       none => [path, "no rule", "nobody"]
@@ -95,7 +98,7 @@ fn share(count: Int, total: Int) -> Text { "{count.with_commas()} of {total.with
 
 fn gaps(title: Str, inputs: Inputs, found: Audit, are_accepted: Bool) -> Text {
   proved require found.areas_hold_the_files()
-  claim result.starts_with(heading(title, found.count(are_accepted), inputs.files.size))
+  claim result.starts_with(heading(title, found.count(are_accepted), inputs.checked_count()))
 
   var rows = List<Row>()
   for area, files in found.areas {
@@ -110,7 +113,7 @@ fn gaps(title: Str, inputs: Inputs, found: Audit, are_accepted: Bool) -> Text {
 
   count = found.count(are_accepted)
   prove rows.is_empty() == (count == 0)
-  section(title, share(count, inputs.files.size), rows, [:left, :right])
+  section(title, share(count, inputs.checked_count()), rows, [:left, :right])
 }
 
 // `files` are some of the gap's `size` files, and have one row for each rule that's behind them.
@@ -156,7 +159,7 @@ fn lone_reviewers(inputs: Inputs, found: Audit) -> Text {
 
   held.sort_by(((person, _, _)) => (-loads[person], person[..]))
   rows: List<Row> = held.map(((person, path, count)) => [path, count.with_noun("file"), person])
-  total = share(loads.values().sum(), inputs.files.size)
+  total = share(loads.values().sum(), inputs.checked_count())
   section("Depends on one person", total, rows, [:left, :right])
 }
 

@@ -1,5 +1,5 @@
 import tasks
-import ./report_model { File, Layout, ModelRule, World, without_padding }
+import ./report_model { File, Folder, Layout, ModelRule, World, without_padding }
 import ./rules
 import ./tree
 
@@ -39,6 +39,19 @@ test "the same with an accept file, whose lines that aren't needed can all be de
   unneeded = acceptance.unneeded(lines.size, found.credits).map(at => lines[at].line)
   inputs.accept_lines = lines.filter(line => not unneeded.has(line.line))
   expect each_file(inputs, Audit(inputs)) == listing
+}
+
+test "the same for one folder" (world: World, accept: List<ModelRule>, top: Folder) {
+  inputs = Inputs {
+    ..inputs_of(world, File.all, Layout {}),
+    accept_lines: rules.parse(Layout {}.rules_text(accept)),
+    folder: tree.split_path(top.path).filter(name => name != ""),
+  }
+
+  found = Audit(inputs)
+  expect without_padding(findings(inputs, found)) == world.expected_report(File.all, accept, top)
+  expect without_padding(each_file(inputs, found))
+    == world.expected_each_file(top.files_of(File.all), accept)
 }
 
 test "a name that's used in many places has the first ten listed" {

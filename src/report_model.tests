@@ -14,6 +14,21 @@ pub table File | path: Str {
   top          | "/x.c"
 }
 
+// The folders that can be checked by themselves.
+pub table Folder | path: Str {
+  whole          | "/"
+  a              | "/a/"
+  inner          | "/a/b/"
+  deep           | "/a/b/c/"
+  alike          | "/ab/"
+  b              | "/b/"
+  other_a        | "/b/a/"
+}
+
+pub fn Folder.files_of(self, files: [File]) -> List<File> {
+  files.filter(file => file.path.starts_with(@path))
+}
+
 // Most generated patterns match few files, so these keep the rules overlapping.
 pub table Common | text: Str {
   everything     | "*"
@@ -76,10 +91,10 @@ fn World.reviewers(self, file: File) -> List<Owner> {
   people.filter(person => reached.has(person) and not @departed.has(person))
 }
 
-// The areas whose files have just these reviewers, each with its files.
-fn World.areas(self, files: [File], wanted: [Owner]) -> Map<Text, List<File>> {
+// The areas whose files have just these reviewers, each with its files, which are all in `top`.
+fn World.areas(self, files: [File], wanted: [Owner], top: Folder) -> Map<Text, List<File>> {
   files.filter(file => @reviewers(file) == wanted).group_by(file => {
-    for end in 1..file.path.size {
+    for end in top.path.size..file.path.size {
       folder = file.path[..end]
       inside = files.filter(other => other.path.starts_with(folder))
       if folder.ends_with("/") and inside.all(other => @reviewers(other) == wanted) {
@@ -134,9 +149,9 @@ fn World.unaccepted(self, files: [File], accept: [ModelRule]?) -> List<File> {
 }
 
 // A section for the unowned files that are `chosen`.
-fn World.expected_gaps(self, title: Str, files: [File], chosen: [File]) -> List<Text> {
+fn World.expected_gaps(self, title: Str, files: [File], chosen: [File], top: Folder) -> List<Text> {
   var lines: List<Text> = [heading(title, chosen.size, " of {files.size.with_noun("file")}")]
-  for path, inside in @areas(files, []) {
+  for path, inside in @areas(files, [], top) {
     shown = inside.filter(file => chosen.has(file))
     if shown.is_empty() { continue }
 
@@ -149,14 +164,14 @@ fn World.expected_gaps(self, title: Str, files: [File], chosen: [File]) -> List<
   lines
 }
 
-fn World.expected_lone_reviewers(self, files: [File]) -> List<Text> {
+fn World.expected_lone_reviewers(self, files: [File], top: Folder) -> List<Text> {
   of_all = " of {files.size.with_noun("file")}"
   var lines = List<Text>()
   lines.push(
     heading("Depends on one person", files.count(file => @reviewers(file).size == 1), of_all)
   )
   for person in people.sorted_by(person => -files.count(file => @reviewers(file) == [person])) {
-    for path, inside in @areas(files, [person]) {
+    for path, inside in @areas(files, [person], top) {
       lines.push("{path} {inside.size.with_noun("file")} @{person.name}")
     }
   }
@@ -202,7 +217,7 @@ fn World.expected_unknown_names(self) -> List<Text> {
   lines
 }
 
-fn World.expected_acceptances(self, files: [File], accept: [ModelRule]) -> List<Text> {
+fn World.expected_acceptances(self, files: [File], accept: [ModelRule], top: Folder) -> List<Text> {
   var unneeded = List<Text>()
   for at, line in accept {
     if not files.any(file => @credit(file, accept) == at) {
@@ -211,17 +226,25 @@ fn World.expected_acceptances(self, files: [File], accept: [ModelRule]) -> List<
   }
 
   unneeded.insert(0, heading("Accept lines not needed", unneeded.size))
-  accepted = files.filter(file => @credit(file, accept) is not none)
-  @expected_gaps("Unowned but accepted", files, accepted) + unneeded
+  checked = top.files_of(files)
+  accepted = checked.filter(file => @credit(file, accept) is not none)
+  @expected_gaps("Unowned but accepted", checked, accepted, top) + unneeded
 }
 
-pub fn World.expected_report(self, files: [File], accept: [ModelRule]? = none) -> Text {
+// What the report says can be deleted is judged by all of the files, by rules 6 and 14 of NOTES.md.
+pub fn World.expected_report(
+  self,
+  files: [File],
+  accept: [ModelRule]? = none,
+  top: Folder = :whole,
+) -> Text {
+  checked = top.files_of(files)
   title = if accept is none { "Unowned" } else { "Unowned and not accepted" }
-  var lines = @expected_gaps(title, files, @unaccepted(files, accept))
-    + @expected_lone_reviewers(files)
+  var lines = @expected_gaps(title, checked, @unaccepted(checked, accept), top)
+    + @expected_lone_reviewers(checked, top)
     + @expected_dead_rules(files)
     + @expected_unknown_names()
-  if accept is some(written) { lines += @expected_acceptances(files, written) }
+  if accept is some(written) { lines += @expected_acceptances(files, written, top) }
   lines.join("\n")
 }
 
@@ -236,9 +259,14 @@ pub fn World.expected_each_file(self, files: [File], accept: [ModelRule]? = none
     .join("\n")
 }
 
-pub fn World.expected_draft(self, files: [File], accept: [ModelRule]?) -> Text {
+pub fn World.expected_draft(
+  self,
+  files: [File],
+  accept: [ModelRule]?,
+  top: Folder = :whole,
+) -> Text {
   var text = ""
-  for path, inside in @areas(files, []) {
+  for path, inside in @areas(top.files_of(files), [], top) {
     left = @unaccepted(inside, accept)
     owners = Owner.all.filter(owner => left.any(file => @named_owners(file).has(owner)))
     names = owners.map(owner => " @{owner.name}").sorted()

@@ -3,16 +3,20 @@ part of audit
 
 proof fn counts_are_true(found: Audit, inputs: Inputs, end: Int) {
   require 0 <= end <= inputs.files.size == found.standings.size, are_credits(found.credits, inputs)
+  require found.are_checked == inputs.files.map(file => inputs.is_checked(file))
   require every file, standing in found.standings {
     (standing is :unowned) == inputs.is_unowned(inputs.files[file])
   }
 
-  claim found.count_before(end, true) + found.count_before(end, false)
-    == found.standings[..end].count(standing => standing is :unowned)
+  claim found.count_before(end, true) + found.count_before(end, false) == found.unowned_before(end)
+  claim found.unowned_before(end)
+    == areas.unowned_before(end, inputs.files, found.standings, inputs.folder)
+  claim found.unowned_before(end)
+    == inputs.files[..end].count(file => inputs.is_checked(file) and inputs.is_unowned(file))
   claim if inputs.is_bytewise() {
-    found.count_before(end, false) == inputs.files[..end].count(file => inputs.is_unaccepted(file))
+    found.count_before(end, false) == inputs.files[..end].count(file => inputs.fails_check(file))
       and found.count_before(end, true)
-        == inputs.files[..end].count(file => inputs.is_accepted(file))
+        == inputs.files[..end].count(file => inputs.is_checked(file) and inputs.is_accepted(file))
   }
 
   decreases end
