@@ -18,18 +18,24 @@ data Options {
   rules: cli.File,  // the ownership file, in the syntax of GitHub's CODEOWNERS
   roster: cli.File,  // lines of "active NAME...", "departed NAME..." and "team NAME MEMBER..."
   accept: cli.File?,  // known gaps that don't fail the check, written like the ownership file
+  only: Text?,  // check just the files in this folder, given by its path from the top of the tree
   each_file: Bool,  // list every file with its active reviewers, in place of the report
   draft_accept: Bool,  // print lines that would accept the remaining gaps, in place of the report
 }
   where (folder is none) != (files_from is none), "give either FOLDER or --files-from",
-    not (each_file and draft_accept), "--each-file and --draft-accept can't be used together"
+    not (each_file and draft_accept), "--each-file and --draft-accept can't be used together",
+    only != "", "--only can't be empty (write . for the whole tree)"
 
-Options is cli.Cli { folder as "FOLDER" }
+Options is cli.Cli { folder as "FOLDER", only as "--only PATH" }
 
 type Output = findings | each_file | draft
 
 fn Options.output(self) -> Output {
   if @each_file { :each_file } else if @draft_accept { :draft } else { :findings }
+}
+
+fn Options.checked_folder(self) -> Names {
+  if @only is some(path) { tree.parse_folder(path) } else { [] }
 }
 
 // Why there's no report.
@@ -93,6 +99,10 @@ fn read_files(options: Options) -> List<Names> {
   tree.parse_list(bytes) catch mistake { fail failure_in(list.text(), mistake) }
 }
 
+spec fn has_files(folder: [Text], files: [Names]) -> Bool {
+  any file in files { tree.is_within(file, folder) }
+}
+
 fn read_inputs(options: Options) -> Inputs {
   // The rules and the roster come from the files that were named for them, and nothing is changed
   // after it's parsed.
@@ -142,7 +152,12 @@ fn read_inputs(options: Options) -> Inputs {
       }
   }
 
-  // Inputs that can be read and understood are never refused, unless the tree is empty.
+  // What's checked is the folder that was asked for, or else the whole tree, and it has files.
+  claim if succeeds {
+    result.folder == options.checked_folder() and has_files(result.folder, result.files)
+  }
+
+  // Inputs that can be read and understood are never refused, unless there are no files to check.
   claim if fails {
     io.read_text failed _
       or io.walk failed _
@@ -154,8 +169,8 @@ fn read_inputs(options: Options) -> Inputs {
           or options.accept is some(file) and path == file.path() and rules.parse(text) fails
       })
       or tree.parse_list failed _
-      or (any tree.parse_list returned files { files.is_empty() })
-      or any files_in returned files { files.is_empty() }
+      or (any tree.parse_list returned files { not has_files(options.checked_folder(), files) })
+      or any files_in returned files { not has_files(options.checked_folder(), files) }
   }
 
   inputs = Inputs {
@@ -163,10 +178,14 @@ fn read_inputs(options: Options) -> Inputs {
     roster: parse_file(options.roster, roster.parse),
     accept_lines: if options.accept is some(file) { parse_file(file, rules.parse) } else { none },
     files: read_files(options),
+    folder: options.checked_folder(),
   }
 
-  // An empty tree would pass, and it's far likelier to be a mistake than a project.
-  if inputs.files.is_empty() { fail Failure { message: "there are no files to check" } }
+  // An empty tree or a misspelled folder would pass, and it's almost surely a mistake.
+  if not inputs.files.any(file => inputs.is_checked(file)) {
+    place = if options.only is some(path) { " in the folder {path}" } else { "" }
+    fail Failure { message: "there are no files to check{place}" }
+  }
 
   inputs
 }
@@ -213,11 +232,12 @@ fn main() -> u8 {
   claim cli.report called or read_inputs called
   claim after read_inputs(_) returned _ { io.write_stdout called }
 
-  // A CI job passes only if every file has an active reviewer or is accepted, or if it only asked
-  // for help.
+  // A CI job passes only if there are files to check, and each has an active reviewer or is
+  // accepted, or if it only asked for help.
   claim if result == 0 {
-    cli.report returned 0
-      or any read_inputs returned inputs { not inputs.files.is_empty() and not has_gap(inputs) }
+    cli.report returned 0 or any read_inputs returned inputs {
+      has_files(inputs.folder, inputs.files) and not has_gap(inputs)
+    }
   }
 
   claim if read_inputs returned _ and io.write_stdout returned _ {

@@ -595,3 +595,155 @@ test "a tree that's all one gap is drafted as /, and then has nothing more to dr
       == CommandResult { exit_code: 0 }
   })
 }
+
+fn check_folder(list: [u8], path: Str, options: Str = "") -> CommandResult {
+  check_list(list, "--only '{path}' {options}")
+}
+
+test "--only reports on one folder, and not on those with names like it" with scenarios {
+  with_accept_file("* @ana @cy\n*.sql @bo\n/web/old/ @acme/old\n*.css @cy\n", "", () => {
+    list = "README\nweb/app.js\nweb/db/a.sql\nweb/db/b.sql\nweb/old/x.js\nweb/theme.css\nweb2/c.sql\nsrc/web/d.sql\nWeb/e.sql\n"
+    stdout = """
+      Unowned: 3 of 5 files
+        /web/db/   2 files  line 2: @bo (departed)
+        /web/old/   1 file  line 3: @acme/old (no active members)
+
+      Depends on one person: 1 of 5 files
+        /web/theme.css  1 file  @cy
+
+      Rules that match nothing: none
+
+      Rules that never win: none
+
+      Names not in the roster: none
+      """
+    expect check_folder(list, "web") == CommandResult { exit_code: 1, stdout: "{stdout}\n" }
+  })
+}
+
+test "a folder passes whatever gaps there are outside it" with scenarios {
+  with_accept_file("*.js @ana @cy\n", "", () => {
+    list = "NOTICE\napi/main.go\nweb/app/a.js\nweb/app/ui/b.js\nweb/index.html\n"
+    stdout = """
+      Unowned: none
+
+      Depends on one person: none
+
+      Rules that match nothing: none
+
+      Rules that never win: none
+
+      Names not in the roster: none
+      """
+    expect check_folder(list, "/web/app/") == CommandResult { exit_code: 0, stdout: "{stdout}\n" }
+  })
+}
+
+test "no gap is shown higher than the folder" with scenarios {
+  with_accept_file("/legacy/ @bo\n", "", () => {
+    list = "legacy/ftp/client.py\nlegacy/ftp/deep/x.py\nlegacy/sync.py\n"
+    stdout = """
+      Unowned: 2 of 2 files
+        /legacy/ftp/  2 files  line 1: @bo (departed)
+
+      Depends on one person: none
+
+      Rules that match nothing: none
+
+      Rules that never win: none
+
+      Names not in the roster: none
+      """
+    expect check_folder(list, "./legacy/ftp")
+      == CommandResult { exit_code: 1, stdout: "{stdout}\n" }
+  })
+}
+
+test "no area that depends on one person is shown higher than the folder" with scenarios {
+  with_accept_file("* @ana\n", "", () => {
+    list = "lib/a/x.c\nlib/a/y.c\nlib/b/z.c\ntop.c\n"
+    stdout = """
+      Unowned: none
+
+      Depends on one person: 2 of 2 files
+        /lib/a/  2 files  @ana
+
+      Rules that match nothing: none
+
+      Rules that never win: none
+
+      Names not in the roster: none
+      """
+    expect check_folder(list, "lib/a") == CommandResult { exit_code: 0, stdout: "{stdout}\n" }
+  })
+}
+
+test "--each-file lists only the folder's files" with scenarios {
+  with_accept_file("* @ana @cy\ngen/\n*.sql @dee\n", "gen/\n", () => {
+    list = "docs/guide.md\nweb/app.js\nweb/gen/a.js\nweb/gen/b.js\nweb/new.sql\napi/q.sql\napi/gen/c.js\n"
+    stdout = """
+      /web/app.js    line 1  @ana @cy
+      /web/gen/a.js  line 2  nobody (accepted by line 1)
+      /web/gen/b.js  line 2  nobody (accepted by line 1)
+      /web/new.sql   line 3  nobody
+      """
+    expect check_folder(list, "web", "--each-file --accept accepted")
+      == CommandResult { exit_code: 1, stdout: "{stdout}\n" }
+  })
+}
+
+test "a folder's path isn't a pattern, and a draft escapes it" with scenarios {
+  with_accept_file("*.c @bo\n*.h @dee\n", "", () => {
+    list = "my lib*/v1/a.c\nmy lib*/v1/b.h\nmy library/c.c\ntop.c\n"
+    stdout = """
+      /my\\ lib\\*/ @bo @dee
+      """
+    expect check_folder(list, "my lib*", "--draft-accept")
+      == CommandResult { exit_code: 1, stdout: "{stdout}\n" }
+  })
+}
+
+test "only the folder's files are counted as accepted or not" with scenarios {
+  with_accept_file("*.js @ana @cy\ngen/ @bo\n", "gen/ @bo\n", () => {
+    list = "api/q.sql\nweb/app.js\nweb/gen/a.js\nweb/gen/b.js\napi/gen/c.js\napi/r.txt\n"
+    stdout = """
+      Unowned and not accepted: none
+
+      Depends on one person: none
+
+      Rules that match nothing: none
+
+      Rules that never win: none
+
+      Names not in the roster: none
+
+      Unowned but accepted: 2 of 3 files
+        /web/gen/  2 files  line 2: @bo (departed)
+
+      Accept lines not needed: none
+      """
+    expect check_folder(list, "web/", "--accept accepted")
+      == CommandResult { exit_code: 0, stdout: "{stdout}\n" }
+  })
+}
+
+test "a path with no file inside it gives no report, and is named" with scenarios {
+  with_accept_file("* @ana\n", "", () => {
+    path =
+      each("web/app.js", "web/app.js/", "wbe", "Web", "we", "w*", "we?", `\web`, "web/..", "empty")
+    options = each("", "--each-file", "--draft-accept")
+    expect check_folder("web/app.js\nweb/app.json/x\nempty/\n", path, options)
+      == failure("there are no files to check in the folder {path}")
+    expect check_folder("", path, options)
+      == failure("there are no files to check in the folder {path}")
+  })
+}
+
+test "--only is refused if it's empty or given twice" with scenarios {
+  with_accept_file("* @ana\n", "", () => {
+    expect check_folder("web/a\n", "")
+      == failure("--only can't be empty (write . for the whole tree) (see --help)")
+    expect check_folder("web/a\n", "web", "--only web")
+      == failure("--only was given twice (see --help)")
+  })
+}

@@ -45,7 +45,7 @@ test "the same for one folder" (world: World, accept: List<ModelRule>, top: Fold
   inputs = Inputs {
     ..inputs_of(world, File.all, Layout {}),
     accept_lines: rules.parse(Layout {}.rules_text(accept)),
-    folder: tree.split_path(top.path).filter(name => name != ""),
+    folder: tree.parse_folder(top.path),
   }
 
   found = Audit(inputs)

@@ -13,6 +13,13 @@ pub fn split_path(path: Str) -> Names {
   path.split('/').map(name => copy name)
 }
 
+// Reads a folder's path from the top of the tree, in which a `.` or an extra slash means nothing.
+pub fn parse_folder(path: Str) -> Names {
+  claim result == path.parts('/').filter(name => name != "" and name != ".")
+
+  split_path(path).filter(name => name != "" and name != ".")
+}
+
 // Git's own data isn't source. It's a folder in a clone, and a file in a submodule or a worktree.
 pub fn is_git_data(path: Str) -> Bool {
   claim result == path.parts('/').has(".git")
