@@ -1,7 +1,7 @@
 // These tests run the real main on a simulated machine.
 import file_details
 import server/scenarios { CommandResult, run_command, write_file }
-import ./report_model { File, Layout, ModelRule, World, without_padding }
+import ./report_model { File, Folder, Layout, ModelRule, World, without_padding }
 
 const sample_roster = """
   active @ana @cy
@@ -179,7 +179,8 @@ test "whichever read fails, the report is whole or there's none" with scenarios 
   with_repo(["a", "b/c", "b/d/e"], "* @all\ne @bo", () => {
     write_file("list", "a\nb/c\nb/d/e\n")
     write_file("accepted", "/a\n")
-    command = "{each("repo", "--files-from list")} {inputs}{each("", " --accept accepted")}"
+    options = each("", "--accept accepted", "--only b/d")
+    command = "{each("repo", "--files-from list")} {inputs} {options}"
     whole = run_command(command)
     expect whole.exit_code == 1
 
@@ -745,5 +746,83 @@ test "--only is refused if it's empty or given twice" with scenarios {
       == failure("--only can't be empty (write . for the whole tree) (see --help)")
     expect check_folder("web/a\n", "web", "--only web")
       == failure("--only was given twice (see --help)")
+  })
+}
+
+test "a folder may be spelled in several ways" with scenarios {
+  with_accept_file("", "", () => {
+    path = each("web/app", "/web/app/", "./web/app", "web//app/.")
+    expect check_folder("web/app/a\nweb/b\n", path, "--draft-accept")
+      == CommandResult { exit_code: 1, stdout: "/web/app/\n" }
+  })
+}
+
+test "/ and . give the same answer as no --only" with scenarios {
+  with_accept_file("/web/ @ana\n/gone/ @cy\n", "/a\n/gone/\n", () => {
+    list = "a\nb\nweb/c\n"
+    options = "--accept accepted {each("", "--each-file", "--draft-accept")}"
+    expect check_folder(list, each("/", ".", "./"), options) == check_list(list, options)
+  })
+}
+
+test "a rule or an accept line that only another folder needs isn't offered for deletion"
+    with scenarios {
+  rules_text = "* @ana @cy\n/web/ @ana @cy\n/api/ @ana\n/api/ @bo @zed\n/gone/ @cy\n"
+  with_accept_file(rules_text, "/api/ @bo @zed\n/gone/\n", () => {
+    stdout = """
+      Unowned and not accepted: none
+
+      Depends on one person: none
+
+      Rules that match nothing: 1
+        line 5  /gone/
+
+      Rules that never win: 1
+        line 3  /api/  overridden by line 4
+
+      Names not in the roster: 1
+        @zed  line 4
+
+      Unowned but accepted: none
+
+      Accept lines not needed: 1
+        line 2  /gone/
+      """
+    expect check_folder("README\napi/a\nweb/b\n", "web", "--accept accepted")
+      == CommandResult { exit_code: 0, stdout: "{stdout}\n" }
+  })
+}
+
+test "with --only, the command's output and exit code match a model" (
+  world: World,
+  accept: List<ModelRule>,
+  top: Folder,
+  left_out: List<File>,
+) with scenarios {
+  files = File.all.filter(file => file == :top or not left_out.has(file))
+  checked = top.files_of(files)
+  with_repo(files.map(file => file.path[1..]), world.rules_text(Layout {}), () => {
+    write_file("roster", world.roster_text(Layout {}))
+    write_file("accepted", Layout {}.rules_text(accept))
+    command = "repo {inputs} --accept accepted --only {top.path}"
+    report_run = run_command(command)
+    if checked.is_empty() {
+      expect report_run == failure("there are no files to check in the folder {top.path}")
+      return
+    }
+
+    exit_code = world.expected_exit_code(checked, accept)
+    expect without_padding(report_run.stdout) == world.expected_report(files, accept, top)
+    expect report_run.exit_code == exit_code
+
+    listing_run = run_command("{command} --each-file")
+    expect without_padding(listing_run.stdout) == world.expected_each_file(checked, accept)
+    expect listing_run.exit_code == exit_code
+
+    drafted = world.expected_draft(files, accept, top)
+    expect run_command("{command} --draft-accept") == CommandResult { exit_code, stdout: drafted }
+
+    write_file("accepted", "{Layout {}.rules_text(accept)}\n{drafted}")
+    expect run_command(command).exit_code == 0
   })
 }

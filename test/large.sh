@@ -37,6 +37,20 @@ END
 grep '^[A-Z]' out | diff expected -
 test "$(grep -c '^  /packages/p[0-9]*/  *200 files' out)" = 1000
 
+# One package is checked without p100 or p1000, whose names begin the same.
+code=0
+"$PROGRAM" --files-from files --rules owners --roster roster --only packages/p10 > out || code=$?
+test "$code" = 1
+
+cat > expected <<'END'
+Unowned: 200 of 200 files
+Depends on one person: none
+Rules that match nothing: 20
+Rules that never win: 1
+Names not in the roster: none
+END
+grep '^[A-Z]' out | diff expected -
+
 # Rules for kinds of file take at most about three times the processor time of a run without them.
 echo 'active @ana @cy' > roster
 echo '* @ana @cy' > owners

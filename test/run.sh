@@ -53,6 +53,15 @@ expect_exit 1 sh -c '"$PROGRAM" repo --rules owners --roster roster --accept acc
 printf '/away\n/bad?\n/dangling\n' | diff - accepted
 expect_exit 0 "$PROGRAM" repo --rules owners --roster roster --accept accepted
 
+# A folder's name needn't be UTF-8, and a link to a folder has no files in it.
+mkdir "repo/$(printf 'caf\351')"
+touch "repo/$(printf 'caf\351')/menu"
+expect_exit 1 "$PROGRAM" repo --rules owners --roster roster --only "$(printf 'caf\351')" --draft-accept
+echo '/caf?/' | diff - out
+expect_exit 0 "$PROGRAM" repo --rules owners --roster roster --only src
+expect_exit 2 "$PROGRAM" repo --rules owners --roster roster --only away
+expect_exit 2 "$PROGRAM" repo --rules owners --roster roster --only empty
+
 echo '* @web' > owners
 expect_exit 0 "$PROGRAM" repo --rules owners --roster roster
 expect_exit 2 "$PROGRAM" repo --rules owners --roster missing
