@@ -287,3 +287,13 @@ pub proof fn unneeded_lines_can_be_deleted(inputs: Inputs, credits: [Int?], kept
     Inputs { ..inputs, accept_lines: kept }.is_accepted(file) == inputs.is_accepted(file)
   }
 }
+
+// Checking one folder changes no file's deciding rule, standing or acceptance, and no rule's fate.
+pub proof fn folder_changes_no_file(inputs: Inputs) {
+  require tree.are_distinct_files(inputs.files)
+
+  spec narrow = Audit(inputs)
+  spec whole = Audit(Inputs { ..inputs, folder: [] })
+  claim narrow.winners == whole.winners, narrow.standings == whole.standings
+  claim narrow.credits == whole.credits, narrow.fates == whole.fates
+}

@@ -35,6 +35,8 @@ fn Options.output(self) -> Output {
 }
 
 fn Options.checked_folder(self) -> Names {
+  claim if @only is some(path) { result == tree.parse_folder(path) } else { result.is_empty() }
+
   if @only is some(path) { tree.parse_folder(path) } else { [] }
 }
 
