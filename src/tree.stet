@@ -67,6 +67,7 @@ pub fn files_among(take paths: List<Names>) -> List<Names> {
   prove sorted.sorted((a, b) => a < b)
   var files = List<Names>()
   for at, path in take paths {
+    // To compare with the last file is to compare with the path before this one.
     invariant files.last() == sorted[..at].last()
 
     // The latest path stays in the list until a later one shows that it's a folder.

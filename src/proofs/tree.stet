@@ -25,6 +25,7 @@ proof fn next_path_is_a_file(files: [Names], done: [Names], path: Names) {
 
   // If the path were inside an earlier file, the latest one would be too.
   prove every at in 0..files.size - 1 { not is_inside(path, files[at]) } by {
+    // Sorting puts all that's in a folder straight after it.
     contents_follow_their_folder(files[at], files[files.size - 1], path)
   }
 }
