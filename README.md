@@ -27,7 +27,7 @@ It prints:
 
 It exits with 0 if every file has an active reviewer or is [accepted](#accepting-known-gaps), with 1
 if not, and with 2 if it can't tell. `--each-file` lists every file with its deciding rule and its
-reviewers, in place of the report.
+reviewers, in place of the report. `--only PATH` checks [just one folder](#checking-one-folder).
 
 A folder is read as it is on disk, with any build output. To check only what git tracks:
 
@@ -109,8 +109,28 @@ ends with `Unowned but accepted` and `Accept lines not needed`. To keep the file
   and can all go at once. Each file is credited to the last line that accepts it, which
   `--each-file` shows, and a line isn't needed if it's credited with none.
 
+## Checking one folder
+With `--only PATH`, the gaps, the areas that depend on one person, the totals, `--each-file`, the
+draft and the exit code are about the files in that folder alone, at any depth. So the web team's CI
+job, run at the top of the tree, doesn't fail for other teams' gaps:
+
+    set -o pipefail
+    git ls-files -z | unowned --files-from - --rules CODEOWNERS --roster roster --accept accepted --only web
+
+PATH is the folder's exact path from the top of the tree, as in `web/app`, `/web/app/` or `./web/app`,
+and isn't a pattern. `/` and `.` are the whole tree. No gap or area is shown higher than PATH. If
+there's no file inside it, as when it's misspelled, there's no report and the exit code is 2.
+
+Give it the whole tree, as you would without the option. The lists of rules that match nothing, rules
+that never win, names not in the roster and accept lines not needed are still about all of it, so
+you're never told to delete a line that another folder needs. They don't affect the exit code. A run
+takes about as long as one without the option.
+
 ## What's proved
-These hold in every run that finishes. The first group is about reading the inputs:
+These hold in every run that finishes. With `--only`, what's said of counts, gaps, areas and the exit
+code is about the files in its folder, and the rest is about the whole tree.
+
+The first group is about reading the inputs:
 - The entries come from a walk of the folder that was named, or are all those of the list. Of them,
   each file is kept once, and no folder or git data is kept.
 - A list with NUL bytes is refused if it doesn't end with one, or is marked as UTF-16. An entry is
@@ -128,8 +148,10 @@ These hold in every run that finishes. The first group is about reading the inpu
 - A name is active, departed, a team or in a team just if a line of the roster says so. Somebody
   who's marked as departed never reviews. The roster's lines are refused just if one is malformed
   or they give a name two roles.
-- Nothing else stops the inputs being read, except an empty tree or a read that fails, as it does for
-  rules, a roster or an accept file that aren't UTF-8.
+- The folder that's checked is the one that `--only` names, or else the whole tree. A file is in it
+  just if the file's path begins with exactly the folder's names, and has more after them.
+- Nothing else stops the inputs being read, except a tree or a folder with no files to check, or a
+  read that fails, as it does for rules, a roster or an accept file that aren't UTF-8.
 
 The second is about the answer:
 - The last rule that matches a file decides it, and a file that no rule matches is unowned.
@@ -138,6 +160,9 @@ The second is about the answer:
 - Every file is counted exactly once. An unowned one is under the highest folder that's wholly
   unowned, or else by itself, and a file that depends on one person is rolled up in the same way.
   No folder is called unowned while somebody answers for a file in it.
+- With `--only`, no file outside the folder is counted, and no gap or area is higher than the folder.
+  Each file's deciding rule and acceptance are the same as without it, and so is whether the file has
+  no reviewer, one or several. So is what's found of each rule.
 - Each rule is rightly said to win, to match nothing or to be overridden, and by which rules.
   Deleting a rule that matches nothing or never wins changes no file's owners.
 - The gaps that were found add up to the true number of unowned files. Without `--accept`, the
@@ -147,7 +172,8 @@ The second is about the answer:
   its rule names. Each unowned file is counted once, as accepted or not.
 - Once the command line is understood, the exit code is 1 if a file is unowned and not accepted.
   Without `--accept`, it's 0 if none is. If reading the inputs fails, there's no report and the code
-  is 2. It's also 2 if the report can't be written. An empty tree never gives 0.
+  is 2. It's also 2 if the report can't be written. A tree or a folder with no files to check
+  never gives 0.
 
 The third group is proved unless an accept line has a `?` and some path isn't ASCII:
 - Every file that a line accepts is found, and is credited to the last such line.
@@ -170,7 +196,8 @@ The third group is proved unless an accept line has a `?` and some path isn't AS
   test/large_draft.sh times them with drafts of 100,000 lines.
 
 The whole report, `--each-file`, the draft and the exit code are compared with an independent model,
-on generated trees, rules, rosters and accept files. Lists of files and short patterns have models of
-their own, and test/git.sh compares about 300 patterns with git's reading of them.
+on generated trees, rules, rosters and accept files, with and without `--only`. Lists of files and
+short patterns have models of their own, and test/git.sh compares about 300 patterns with git's
+reading of them.
 
 Indexes and arithmetic that the compiler can't prove safe are checked at run time.
