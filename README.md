@@ -127,55 +127,61 @@ you're never told to delete a line that another folder needs. They don't affect 
 takes about as long as one without the option.
 
 ## What's proved
-These hold in every run that finishes. With `--only`, what's said of counts, gaps, areas and the exit
-code is about the files in its folder, and the rest is about the whole tree.
+These hold in every run that finishes. The proofs cover what the program works out, its exit code and
+the report's first line. That the rest of the report, `--each-file` and the draft show those findings
+correctly is [only tested](#whats-only-tested).
 
-The first group is about reading the inputs:
-- The entries come from a walk of the folder that was named, or are all those of the list. Of them,
-  each file is kept once, and no folder or git data is kept.
-- A list with NUL bytes is refused if it doesn't end with one, or is marked as UTF-16. An entry is
-  refused just if it's absolute, has `..` in it, or is a line that's quoted or has a stray CR.
+With `--only`, what's said of counts, gaps, areas and the exit code is about the files in its folder,
+and the rest is about the whole tree.
+
+Reading the inputs:
+- The paths come from a walk of the folder that was named, or from the whole list. Each file among
+  them is kept once, and no folder or git data is kept.
+- A list with NUL bytes is refused if it doesn't end with one, or is marked as UTF-16. A listed path
+  is refused exactly when it's absolute, has a `..`, or is a line that's quoted or has a stray CR.
 - The rules, the roster and any accept lines come from the files that were named for them. Each line
   is split into words and a comment as described above, and keeps its number. A file with a stray CR
   is refused.
 - Each line of the ownership file that has words is one rule, in order, with that line's pattern
-  and owners. A line is refused just if it's taken for a heading, its pattern is refused, or an
+  and owners. A line is refused exactly when it's taken for a heading, its pattern is refused, or an
   owner isn't a name. The same goes for the accept file.
 - A pattern that begins with `[` or `^[` and ends with `]` is always taken for a heading. One that
   begins with neither never is.
-- A pattern covers the files that the table above says, except that a pattern with `?` is proved
-  only on ASCII paths. So `/docs` covers all that's in docs, and nothing in docs2 or src/docs.
-- A name is active, departed, a team or in a team just if a line of the roster says so. Somebody
-  who's marked as departed never reviews. The roster's lines are refused just if one is malformed
-  or they give a name two roles.
+- A pattern covers the files that the table above says, so `/docs` covers all that's in docs, and
+  nothing in docs2 or src/docs. For a pattern with `?`, that's proved only on ASCII paths.
+- A name is active, departed, a team or in a team exactly when a line of the roster says so. A name
+  that's marked as departed never reviews. The roster's lines are refused exactly when one is
+  malformed or they give a name two roles.
 - The folder that's checked is the one that `--only` names, or else the whole tree. A file is in it
-  just if the file's path begins with exactly the folder's names, and has more after them.
-- Nothing else stops the inputs being read, except a tree or a folder with no files to check, or a
+  exactly when its path is the folder's path with more names after it.
+- Only two other things stop the inputs being read. One is having no files to check. The other is a
   read that fails, as it does for rules, a roster or an accept file that aren't UTF-8.
 
-The second is about the answer:
+Working out the answer:
 - The last rule that matches a file decides it, and a file that no rule matches is unowned.
 - A rule's reviewers are exactly the active people that its owners lead to, through teams nested to
   any depth. A file is unowned if there are none, and depends on one person if there's just one.
 - Every file is counted exactly once. An unowned one is under the highest folder that's wholly
   unowned, or else by itself, and a file that depends on one person is rolled up in the same way.
-  No folder is called unowned while somebody answers for a file in it.
+  No folder is a gap while somebody answers for a file in it.
 - With `--only`, no file outside the folder is counted, and no gap or area is higher than the folder.
-  Each file's deciding rule and acceptance are the same as without it, and so is whether the file has
-  no reviewer, one or several. So is what's found of each rule.
-- Each rule is rightly said to win, to match nothing or to be overridden, and by which rules.
-  Deleting a rule that matches nothing or never wins changes no file's owners.
-- The gaps that were found add up to the true number of unowned files. Without `--accept`, the
-  report's first line gives that number.
+  The option doesn't change a file's deciding rule, whether it's accepted, or whether it has no
+  reviewer, one or several. Nor does it change which rules match nothing or never win.
+- The rules that match nothing or never win are found exactly, and so are the rules that override
+  them. Deleting such a rule changes the owners of no file that's in the tree today.
+- The gaps add up to the true number of unowned files. Without `--accept`, the report's first line
+  gives that number.
 - All of that holds whatever the accept file says, so accepting changes nobody's ownership.
 - A file is accepted only if it's unowned, and one line both covers it and lists every owner that
   its rule names. Each unowned file is counted once, as accepted or not.
-- Once the command line is understood, the exit code is 1 if a file is unowned and not accepted.
-  Without `--accept`, it's 0 if none is. If reading the inputs fails, there's no report and the code
-  is 2. It's also 2 if the report can't be written. A tree or a folder with no files to check
-  never gives 0.
 
-The third group is proved unless an accept line has a `?` and some path isn't ASCII:
+The exit code, once the command line is understood:
+- It's 2 if the inputs can't be read, are refused or have no files to check, and then there's no
+  report. It's also 2 if the report can't be written.
+- Otherwise it's 1 if a file is unowned and not accepted. Without `--accept`, it's 0 if none is.
+
+With `--accept`, these are proved too, except in a run that has both an accept line with a `?` and a
+path that isn't ASCII:
 - Every file that a line accepts is found, and is credited to the last such line.
 - The report's first line gives the true number of unowned files that aren't accepted, and the exit
   code is 0 if there are none.
@@ -183,7 +189,7 @@ The third group is proved unless an accept line has a `?` and some path isn't AS
 
 ## What's only tested
 - That the walk enters every folder but git's, and that an unreadable subfolder stops the run. The
-  proofs begin with the entries that it hands over.
+  proofs begin with the paths that it finds.
 - Which words are names, and that names ignore case. The proofs use the program's own test for a
   name, and the library's folding of case.
 - Telling a heading with spaces from a pattern such as `[id].tsx`.
