@@ -54,3 +54,61 @@ match nothing", which invites somebody to delete the rule.
 - Closed input and output, inputs from pipes, and one pipe for both the rules and the list.
 - Teams nested 200,000 deep (under 1 s), paths 20,000 deep (6 s), a draft of 610,000 lines for a million
   files (7 s, 1.5 GB), and `--each-file` for 100,000 files with 1,000 reviewers each (5 s, 2.1 GB).
+
+## 2027-01-07, of 1eef4d2 (a second look at the same code)
+This looked where the review above didn't: the walk of a real disk, a tree that changes during a run,
+the report's exact text, signals and slow pipes. One new bug was found. The one above is still open.
+
+### Bug: a check passes over a gap if a folder is moved during the walk
+
+    mkdir -p tree/pay && touch tree/pay/key
+    for d in $(seq 500); do mkdir -p tree/src/$d && (cd tree/src/$d && touch $(seq 400)); done
+    printf '* @ana @cy\n/pay*/ @bo\n' > owners
+    printf 'active @ana @cy\ndeparted @bo\n' > roster
+    (sleep 0.1; mv tree/pay tree/payments) &
+    tmp/main tree --rules owners --roster roster; echo $?
+
+The move has to come during the walk, which took 0.35 seconds here.
+
+- **Right:** exit code 1 with the gap under either name, or else 2 and no report. The file `key` is in
+  the tree and unowned at every moment. NOTES.md's rule 7 says that a run "never gives a report with
+  parts missing", and rule 8 that it exits with 0 only if each file has a reviewer or is accepted.
+- **Seen:** `Unowned: none`, exit code 0 and no warning, in 20 runs of 20. The report also lists Bo's
+  live rule under "Rules that match nothing". Runs just before and just after the move exit with 1.
+- The same happens if the top is moved (`mv tree tree2`). And when the tree was replaced by an identical
+  copy (`mv tree old; mv new tree; rm -rf old`), as a job that refreshes a checkout might do,
+  `--each-file` listed 88,400 of the 200,001 files, and exited with 0.
+- It takes a walk of a tree that's changing, so README.md's CI recipe, which gives a list, isn't affected.
+
+### For the owner to decide
+Each of these was seen, and is either documented or could be what's wanted. In 1 to 3, the rules begin
+with `* @ana @cy`, Bo has left, and the check exits with 0.
+
+1. **A run from the wrong folder.** `/web/pay/ @bo` misses its files if `git ls-files` is run in `web`,
+   or if `web` is given as the tree. A team's CI job often starts there. README.md says to run it at
+   the top, but the only hint in the report is a rule that matches nothing.
+2. **Other spellings of a rule** cover nothing, with the same hint: `./pay/ @bo` (though `--only ./pay`
+   and a list's `./pay/a` are understood), `"/pay/" @bo`, `/pay/@bo`, `*.[ch] @bo` and `*.{c,h} @bo`.
+   `/my icon@2x.png @bo` is read as the pattern `/my` with two owners. And a rule can't spell a name
+   that has U+10FE80, a private-use character, though the name is valid UTF-8.
+3. **A comment can hide a rule, with no hint at all,** if it's ended by U+2028 or U+0085 and
+   `/pay/ @bo` comes next. Some editors show that as two lines. A lone CR is refused for that reason.
+4. **An accept file that's cut short can accept more.** If its last line is cut after the first
+   character, it's `/`, which accepts every file that has no rule, so a new gap passes.
+5. **README.md's 450 MB is for paths of six names.** With ten, as in
+   `services/svc1/src/main/java/com/acme/billing/part1/InvoiceHandler1.java`, a million files under
+   5,000 rules take 790 MB. Other paths of that depth, with 100,000 separate gaps, took 1.2 GB.
+
+### What was tried, and held
+- The whole report, byte for byte, and the exit code against a new model, on 4,000 random inputs with
+  `--accept` and `--only`. That takes in the areas that depend on one person, each gap's reasons, the
+  overriding lines, unknown names, accept lines not needed, and the padding of wide and long names.
+- Walks of pipes, sockets, hard links, oddly named folders, a tree inside `.git`, 2,040 levels, and 500
+  levels with 16 file descriptors. A folder whose path is too long stops the run, and so does one that's
+  swapped for a link out of the tree during the walk.
+- Input and output pipes that stall for 75 seconds or don't block. SIGTERM, SIGINT and SIGHUP while
+  reading, working and writing, none of which gave exit code 0.
+- Misspelled options, `--only --help`, and messages about a path of 5,000 characters.
+- A million files with long paths: 5,000 rules like `/services/svc1/**/*_test.go` (3 s), 500 copies of
+  `*` (3 s), a draft of 100,000 lines (7 s), and 5,000 rules for a team of 10,000 people who are each
+  in 1, 5 or 20 of its subteams (7, 15 and 28 s).
