@@ -1,12 +1,5 @@
 # Notes
 
-## Open questions
-- Should `--only` shorten the lists of dead rules and of accept lines that aren't needed? Its ticket
-  has the report be about the folder alone. But a line that does nothing there may be all that owns or
-  accepts a file elsewhere, and whoever deleted it would break rule 6 or 14. So those lists are about
-  the whole tree, as they are without the option. Leaving out the dead rules that have nothing to do
-  with the folder would be safe, but rule 6 would have to lose its "exactly".
-
 ## Rules that must always hold
 1. The last rule that matches a file alone decides its owners, even if that rule names nobody.
 2. Only active people review. A team with no active members, however deeply nested, is nobody, and

@@ -33,6 +33,9 @@ A folder is read as it is on disk, with any build output. To check only what git
 
     git -C example/repo ls-files -z | out/unowned --files-from - --rules example/owners --roster example/roster
 
+Beware that git lists a submodule as one file, which `/vendor/lib` covers and `/vendor/lib/` doesn't.
+So write a submodule's rule with no slash at the end.
+
 A million files under 5,000 rules take about 2 seconds and 450 MB, if nearly every rule names a
 folder of its own or a kind of file. 500 rules such as `*.js` or `**/*.min.js` add next to nothing.
 Other wildcards, such as `*_test.go`, are tried on every file unless the rule also names a folder,
