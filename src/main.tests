@@ -1,5 +1,6 @@
 // These tests run the real main on a simulated machine.
 import file_details
+import sim
 import server/scenarios { CommandResult, run_command, write_file }
 import ./report_model { File, Folder, Layout, ModelRule, World, without_padding }
 
@@ -189,6 +190,27 @@ test "whichever read fails, the report is whole or there's none" with scenarios 
       outcome = run_command(command)
       expect outcome == whole or outcome.exit_code == 2 and outcome.stdout == ""
     })
+  })
+}
+
+// More file operations than a run on one of these small trees makes.
+const operation_limit = 80
+
+// Runs the command, and makes the change just before its file operation with this number.
+fn run_with_change(command: Str, operation: Int, change: concurrent fn()) -> CommandResult {
+  (outcome, changed) =
+    sim.pause_at_file_operation(operation, 1m, () => run_command(command), _ => change())
+  if operation == operation_limit { expect changed is none }
+  outcome
+}
+
+test "a folder that's renamed during the walk doesn't hide its gap" with scenarios {
+  with_repo(["pay/key", "src/a"], "* @ana @cy\n/pay*/ @bo\n", () => {
+    operation = each(1..=operation_limit)
+    outcome =
+      run_with_change("repo {inputs}", operation, () => io.rename("repo/pay", "repo/payments"))
+    expect outcome.exit_code == 1 and outcome.stdout.starts_with("Unowned: 1 of 2 files\n")
+      or outcome == failure(`"repo/pay": no such file or folder`)
   })
 }
 
