@@ -214,6 +214,62 @@ test "a folder that's renamed during the walk doesn't hide its gap" with scenari
   })
 }
 
+type Departure = renamed | removed
+type Successor = nothing | empty_folder | look_alike | file | link
+
+// Takes the folder from its place, and leaves a file beside it, which tells a walk that came after
+// the change from one that lost the folder.
+fn displace(folder: Path, departure: Departure, successor: Successor) {
+  io.rename(folder, "{folder}2")
+  io.save("{folder}.note", "")
+  match successor {
+    :nothing => {}
+    :empty_folder => io.make_folders(folder)
+    :look_alike => {
+      io.make_folders("{folder}/b/c")
+      io.save("{folder}/y", "")
+    }
+    :file => io.save(folder, "")
+    :link => file_details.make_symlink("/here/repo/z", folder)
+  }
+
+  // This comes last, since the simulated disk has no times of creation, so nothing could tell the
+  // folder from a successor that was given its inode.
+  if departure is :removed { io.remove_tree("{folder}2") }
+}
+
+test "whenever a folder leaves its place, the report has a whole tree or there's none"
+    with scenarios {
+  with_repo(["x", "a/x", "a/b/x", "a/b/c/x", "z/x"], "* @all", () => {
+    folder: Path = each("repo", "repo/a", "repo/a/b", "repo/a/b/c", "repo/z")
+    (departure, successor) = (each(Departure.all), each(Successor.all))
+    command = "repo {inputs} --each-file"
+    before = run_command(command)
+    outcome = run_with_change(
+      command,
+      each(1..=operation_limit),
+      () => displace(folder, departure, successor),
+    )
+
+    if outcome.exit_code == 2 {
+      expect outcome.stdout == "" and outcome.stderr.starts_with("unowned: \"{folder.display()}")
+        or outcome == run_command(command)
+    } else {
+      expect outcome == before or outcome == run_command(command)
+    }
+  })
+}
+
+test "a file that comes or goes during the walk doesn't stop it" with scenarios {
+  with_repo(["a/kept", "a/old", "a/b/kept"], "* @all", () => {
+    outcome = run_with_change("repo {inputs} --each-file", each(1..=operation_limit), () => {
+      io.rename("repo/a/old", "repo/a/new")
+    })
+
+    expect outcome.exit_code == 0 and outcome.stdout.count("/kept ") == 2
+  })
+}
+
 test "a mistake in the rules or the roster is reported with its line" with scenarios {
   with_repo(["a"], "* @all\na//b @ana", () => {
     expect run_command("repo {inputs}")
