@@ -12,7 +12,8 @@
    to them.
 6. A rule is listed as dead exactly when it decides no file, so deleting it changes no file's owners.
    That means any file of the tree, even with `--only`.
-7. Input that can't be read or understood stops the run. It never gives a report with parts missing.
+7. Input that can't be read or understood stops the run. It never gives a report with parts missing,
+   so a walk never leaves out a folder that it found and couldn't read.
 8. A check exits with 0 only if there are files, and each has an active reviewer or is accepted.
    With `--only`, those are the files in its folder.
 9. An ownership file or an accept file with a section heading never gets a report.
@@ -53,6 +54,8 @@
   An empty folder is never a gap.
 - A tree with no files is refused, so that a wrong folder or an empty pipe can't pass. A list
   that's cut short can, if it's in lines or is cut at a NUL, so use `set -o pipefail`.
+- On a disk whose listings don't tell files from folders, a file that goes as it's listed stops a
+  walk too, since it may have been a folder.
 - A folder whose path is too long for the system stops a walk. A list has no such limit.
 - A list of files is split at NUL bytes if it has any, and then has to end with one. Otherwise it's
   split into lines. A list that's marked as UTF-16, a quoted line, an absolute path and a path with

@@ -43,6 +43,20 @@ and each hundred of those add 15 to 20 seconds. Teams are expanded once for each
 rules that all name a team of 10,000 people add 5 to 10 seconds. An accept file that's a draft of
 100,000 lines about doubles the time of a run. Its other lines cost what they would as rules.
 
+## If the tree changes during a run
+A walk reads one folder at a time. If the top, or a folder that it has found, is moved, removed or
+replaced before its files are read, there's no report. The exit code is 2, and the message names the
+folder as missing, even if another has taken its place. These changes can still go unnoticed:
+- Any change to a folder that has been read. The report shows it as it was.
+- A file that's added, removed or renamed before its folder has been read to the end. One that's
+  renamed just then may be listed under both names, or neither.
+- A file, or a folder that hasn't been found yet, that's moved into a folder that has been read. It's
+  left out, as a folder may be if it's renamed just as its parent is being listed.
+- A folder that's deleted and made again, on a disk that doesn't record when folders were created.
+  The new one may be read in its place.
+
+So for a tree that others are changing, give a list from `git ls-files`.
+
 ## The ownership file
 Each line has a pattern and then its owners, as in GitHub's CODEOWNERS. The last rule that matches a
 file alone decides its owners, even if it names none. A `#` at the start of a word begins a
@@ -140,6 +154,8 @@ and the rest is about the whole tree.
 Reading the inputs:
 - The paths come from a walk of the folder that was named, or from the whole list. Each file among
   them is kept once, and no folder or git data is kept.
+- A walk reads every folder that it finds, keeps all that it finds there, and stops the run if one
+  of those reads fails.
 - A list with NUL bytes is refused if it doesn't end with one, or is marked as UTF-16. A listed path
   is refused exactly when it's absolute, has a `..`, or is a line that's quoted or has a stray CR.
 - The rules, the roster and any accept lines come from the files that were named for them. Each line
@@ -191,8 +207,8 @@ path that isn't ASCII:
 - Deleting the lines that are credited with no file changes no file's acceptance.
 
 ## What's only tested
-- That the walk enters every folder but git's, and that an unreadable subfolder stops the run. The
-  proofs begin with the paths that it finds.
+- That reading one folder finds all that's in it but git's data, and fails if it's unreadable or has
+  left its place. Folders are moved, removed and replaced before each of a run's file operations.
 - Which words are names, and that names ignore case. The proofs use the program's own test for a
   name, and the library's folding of case.
 - Telling a heading with spaces from a pattern such as `[id].tsx`.

@@ -1,7 +1,9 @@
 // The command itself: it reads the inputs, prints the report and chooses the exit code.
 import cli
+import file_details
 import io
 import system
+import unix { FileInfo }
 import ./audit { Audit, Inputs }
 import ./draft
 import ./report
@@ -46,23 +48,98 @@ type Failure { message: Text }
 const exit_unowned: u8 = 1
 const exit_failed: u8 = 2
 
-// A link counts as a file, as it does in git, and isn't followed.
-fn walk_tree(folder: Path) -> List<Names> {
-  files_in(
-    io.walk(
-      folder,
-      enter: below => not tree.is_git_data(below),
-      // The walk's own failure would name the top of the tree, and not the folder at fault.
-      on_failure: (below, e) => fail io.error(folder.inside(below) else folder, e.reason),
-    )
-  )
+// Tells a folder from another that has taken its place. A new one often gets a deleted one's inode.
+data FolderId { device: Int, inode: Int, created: Int? }
+
+fn id_of(folder: io.Folder) -> FolderId {
+  stat = file_details.metadata_of(folder)
+  created = match FileInfo.id_of(folder.handle) {
+    :ok(identity) => identity.created
+    :unsupported => none
+    :failed(reason) => fail folder.error("", reason)
+  }
+
+  FolderId { device: stat.device, inode: stat.inode, created }
 }
 
-spec fn is_source(entry: io.WalkEntry) -> Bool {
-  entry.stat.kind is not :folder and not entry.name.parts('/').has(".git")
+// What a walk has found, by its path from the top of the tree. `folder` is none for a file. A link
+// counts as a file, as it does in git, and isn't followed.
+data Entry { name: Text, folder: FolderId? }
+
+fn Entry.is_folder(self) -> Bool { @folder is not none }
+
+// io.walk and file_trees.walk won't do, since they pass over a folder that has disappeared.
+fn walk_tree(top: Path) -> List<Entry> {
+  // Every folder that's found is read, and nothing that's in one is lost.
+  claim before read_folder(from, _) { from == top }
+  claim if read_folder failed _ { fails }
+  claim if succeeds {
+    (any entry in result { entry.name == "" and entry.is_folder() })
+      and (every entry in result {
+        if entry.is_folder() { read_folder(found: entry) returned _ }
+      })
+      and every read_folder returned inside {
+        every entry in inside { result.has(entry) }
+      }
+  }
+
+  var entries: List<Entry> = [Entry { name: "", folder: id_of(io.Folder.open_to_read(top)) }]
+  var done = 0
+  while done < entries.size {
+    if entries[done].is_folder() { entries.append(read_folder(top, entries[done])) }
+    done += 1
+  }
+
+  entries
 }
 
-fn files_in(entries: [io.WalkEntry]) -> List<Names> {
+// Fails unless the folder that was found is in its place, both before and after it's read.
+fn read_folder(top: Path, found: Entry) -> List<Entry> {
+  path = top.inside(found.name) else top
+  folder = open_found(path, found)
+  var entries = Map<Text, Entry>()
+  add_entries(edit entries, folder, found.name)
+
+  // A subfolder may have been renamed just after it was listed, and another looked up in its place.
+  if entries.any((_, entry) => entry.is_folder()) { add_entries(edit entries, folder, found.name) }
+
+  _ = open_found(path, found)
+  entries.values().sorted_by(entry => entry.name[..])
+}
+
+fn open_found(path: Path, found: Entry) -> io.Folder {
+  folder = io.Folder.open_to_read(path)
+  if found.folder != id_of(folder) { fail io.error(path, :missing) }
+  folder
+}
+
+// io.list would leave out a subfolder that goes while it's listing, and io.list_names doesn't say
+// which names are files, which are free to go.
+fn add_entries(edit entries: Map<Text, Entry>, folder: io.Folder, folder_name: Str) {
+  listing = match FileInfo.read_folder(folder.handle) {
+    :ok(listing) => listing
+    :failed(reason) => fail folder.error("", reason)
+  }
+
+  for listed in listing {
+    own_name = listed.text()
+    if tree.is_git_data(own_name) or entries.has(own_name) { continue }
+
+    // Some disks don't list kinds, and there a name that has gone may have been a folder.
+    is_folder = listed.kind is :folder
+      or listed.kind is :unknown and folder.stat(own_name)?.kind is none | some(:folder)
+    entries[own_name] = Entry {
+      name: if folder_name.is_empty() { own_name } else { "{folder_name}/{own_name}" },
+      folder: if is_folder { id_of(folder.subfolder(own_name)) } else { none },
+    }
+  }
+}
+
+spec fn is_source(entry: Entry) -> Bool {
+  not entry.is_folder() and not entry.name.parts('/').has(".git")
+}
+
+fn files_in(entries: [Entry]) -> List<Names> {
   claim tree.are_distinct_files(result)
   claim every file in result {
     any entry in entries { is_source(entry) and file == entry.name.parts('/') }
@@ -79,7 +156,7 @@ fn files_in(entries: [io.WalkEntry]) -> List<Names> {
   }
 
   tree.files_among(entries.filter_map(entry => {
-    is_kept = entry.stat.kind != :folder and not tree.is_git_data(entry.name)
+    is_kept = not entry.is_folder() and not tree.is_git_data(entry.name)
     if is_kept { tree.split_path(entry.name) } else { none }
   }))
 }
@@ -94,7 +171,7 @@ fn parse_file<T: Owned>(file: cli.File, parse: fn(Str) -> T fails Mistake) -> T 
 }
 
 fn read_files(options: Options) -> List<Names> {
-  if options.folder is some(folder) { return walk_tree(folder.path()) }
+  if options.folder is some(folder) { return files_in(walk_tree(folder.path())) }
 
   list = options.files_from else panic("Options has either a folder or a list")
   bytes = io.reader_or_stdin(list.path()).read_all()
@@ -140,7 +217,7 @@ fn read_inputs(options: Options) -> Inputs {
 
   // The files come from a walk of the folder that was named, or from the whole list.
   claim if succeeds and options.folder is some(folder) {
-    any io.walk(top, _, _) returned walked {
+    any walk_tree(top) returned walked {
       top == folder.path() and any files_in(entries) returned files {
         identical(entries, walked) and result.files == files
       }
@@ -162,7 +239,7 @@ fn read_inputs(options: Options) -> Inputs {
   // Inputs that can be read and understood are never refused, unless there are no files to check.
   claim if fails {
     io.read_text failed _
-      or io.walk failed _
+      or walk_tree failed _
       or io.reader_or_stdin failed _
       or io.Reader.read_all failed _
       or (any io.read_text(path, _) returned text {

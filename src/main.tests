@@ -1,6 +1,7 @@
 // These tests run the real main on a simulated machine.
 import file_details
 import sim
+import system { FakeDisk }
 import server/scenarios { CommandResult, run_command, write_file }
 import ./report_model { File, Folder, Layout, ModelRule, World, without_padding }
 
@@ -268,6 +269,28 @@ test "a file that comes or goes during the walk doesn't stop it" with scenarios 
 
     expect outcome.exit_code == 0 and outcome.stdout.count("/kept ") == 2
   })
+}
+
+test "a folder isn't taken for a deleted one that had its inode"
+    with Fs, Disk, FileInfo, FileControl = FakeDisk.new() {
+  Fs.files["repo/a"] = []
+  for created in [1, 2] {
+    FileInfo.id_of.answer_next(:ok(unix.FileIdentity { mount: 0, created }))
+  }
+
+  expect walk_tree("repo") fails io.Error { path: "repo", reason: :missing, .. }
+}
+
+test "on a disk that doesn't list kinds, each name is looked up, and has to be there"
+    with Fs, Disk, FileInfo, FileControl = FakeDisk.new() {
+  for path in ["repo/a/x", "repo/b"] { Fs.files[path] = [] }
+  listing = ["a", "b"].map(name => unix.Entry { name: copy name.bytes, kind: :unknown })
+  FileInfo.read_folder.answer_next(:ok(listing))
+  expect files_in(walk_tree("repo")).map(names => names.join("/")) == ["a/x", "b"]
+
+  io.remove_tree("repo/a")
+  FileInfo.read_folder.answer_next(:ok(listing))
+  expect walk_tree("repo") fails io.Error { path: "repo/a", reason: :missing, .. }
 }
 
 test "a mistake in the rules or the roster is reported with its line" with scenarios {
