@@ -927,3 +927,30 @@ test "with --only, the command's output and exit code match a model" (
     expect run_command(command).exit_code == 0
   })
 }
+
+const mark_advice = "there's a byte-order mark (U+FEFF) where a pattern or a path should begin"
+
+test "a byte-order mark can't hide a rule, a heading or a listed file" with scenarios {
+  with_accept_file("* @ana @cy\n\u{feff}{each("/pay/ @bo", "[Docs]")}\n", "", () => {
+    expect check_list("README\npay/a\n", "") == failure("owners:2: {mark_advice}")
+
+    write_file("owners", "* @ana @cy\n/pay/ @bo\n")
+    command = "--files-from - {inputs}"
+    expect run_command(command, input: "README\n\u{feff}pay/a\n") == failure("-:2: {mark_advice}")
+    expect run_command(command, input: "\u{feff}pay/a\0README\0") == failure("-:1: {mark_advice}")
+
+    write_file("accepted", "\u{feff}\u{feff}/pay/ @bo\n")
+    expect check_list("pay/a\n", "--accept accepted") == failure("accepted:1: {mark_advice}")
+  })
+}
+
+test "one byte-order mark at the start is passed over, and one inside a path is ordinary"
+    with scenarios {
+  lines = "/pay/ @bo\n/\u{feff}x @dee\n"
+  with_accept_file("\u{feff}* @ana @cy\n{lines}", "\u{feff}{lines}", () => {
+    list: Str = each("\u{feff}pay/a\nREADME\n./\u{feff}x\n", "pay/a\0README\0\u{feff}x\0")
+    expect check_list(list, "--draft-accept")
+      == CommandResult { exit_code: 1, stdout: "/pay/ @bo\n/\u{feff}x @dee\n" }
+    expect check_list(list, "--accept accepted --draft-accept") == CommandResult { exit_code: 0 }
+  })
+}
