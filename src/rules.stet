@@ -47,6 +47,11 @@ pub fn parse(text: Str) -> List<Rule> {
     every rule in result { not is_bracketed(rule.text) }
   }
 
+  // A byte-order mark never changes what a line means.
+  claim if succeeds {
+    every line in syntax.without_mark(text).lines() { not syntax.is_marked(line) }
+  }
+
   // Every line that has words is one rule, so none is skipped, moved or given other owners.
   claim if succeeds {
     syntax.lines(text) returns lines
@@ -56,7 +61,10 @@ pub fn parse(text: Str) -> List<Rule> {
 
   claim succeeds
     == (syntax.lines(text) returns lines and every line in lines {
-      not is_heading(line) and pattern.parse(line.words[0]) succeeds and line.has_only_names_from(1)
+      not syntax.is_marked(line.text)
+        and not is_heading(line)
+        and pattern.parse(line.words[0]) succeeds
+        and line.has_only_names_from(1)
     })
 
   syntax.lines(text).map(line => {

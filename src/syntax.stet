@@ -9,9 +9,11 @@ pub data Mistake { line: Int, message: Text }
 // A person or a team, in the form in which names are compared.
 pub type Name = Text
 
+pub spec fn is_marked(text: [u8]) -> Bool { text is [0xef, 0xbb, 0xbf, ..] }
+
 // Some editors begin a file with a byte-order mark.
 pub fn without_mark(text: Str) -> Str {
-  claim text == result or text.bytes == "\u{feff}".bytes + result
+  claim result == if is_marked(text) { text.bytes[3..] } else { text.bytes }
 
   text.trim_prefix("\u{feff}")
 }

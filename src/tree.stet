@@ -84,7 +84,10 @@ pub fn files_among(take paths: List<Names>) -> List<Names> {
 
 // The list has NUL bytes, but they aren't the ends of whole paths.
 spec fn is_damaged(bytes: [u8]) -> Bool {
-  bytes.has(0) and (bytes.last() != 0 or bytes is [0xff, 0xfe, ..] | [0xfe, 0xff, ..])
+  bytes.has(0)
+    and (bytes.last() != 0
+      or bytes is [0xff, 0xfe, ..] | [0xfe, 0xff, ..]
+      or syntax.is_marked(bytes))
 }
 
 // Reads paths that end in NUL bytes, as `git ls-files -z` prints them, or else one on each line.
@@ -127,7 +130,7 @@ pub fn parse_list(bytes: [u8]) -> List<Names> {
 }
 
 spec fn is_refused(entry: Str, is_by_lines: Bool) -> Bool {
-  is_by_lines and (entry.starts_with("\"") or entry.has('\r'))
+  is_by_lines and (entry.starts_with("\"") or entry.has('\r') or syntax.is_marked(entry))
     or entry.starts_with("/")
     or entry.parts('/').has("..")
 }
