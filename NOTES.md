@@ -59,11 +59,14 @@
 - A folder whose path is too long for the system stops a walk. A list has no such limit.
 - A list of files is split at NUL bytes if it has any, and then has to end with one. Otherwise it's
   split into lines. A list that's marked as UTF-16, a quoted line, an absolute path and a path with
-  `..` are refused.
+  `..` are refused. So is a list that's split at NULs and begins with a byte-order mark.
 - A listed path is a folder, and isn't counted, if an entry spells it with `/` or `/.` at the end, or
   if any entry is inside it, even a folder or git's data.
-- A line ends with LF or CR LF, and any other CR is refused, even in a comment. A byte-order mark
-  before the first line is passed over. The rules, the roster and the accept file have to be UTF-8.
+- A line ends with LF or CR LF, and any other CR is refused, even in a comment. The rules, the roster
+  and the accept file have to be UTF-8.
+- One byte-order mark before the first line is passed over, and any line that still begins with one is
+  refused, even if the rest is blank or a comment. Elsewhere in a pattern or a path, it's an ordinary
+  character. Only the roster may begin with two.
 - Paths are compared exactly. Names of people and teams ignore case, and are printed in lower case.
   Case is folded as Unicode does it, so `ß` is `ss`.
 - A name has one `@`, with something after it, and none of `,;:#\`. All of its characters have to be

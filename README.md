@@ -156,14 +156,15 @@ Reading the inputs:
   them is kept once, and no folder or git data is kept.
 - A walk reads every folder that it finds, keeps all that it finds there, and stops the run if one
   of those reads fails.
-- A list with NUL bytes is refused if it doesn't end with one, or is marked as UTF-16. A listed path
-  is refused exactly when it's absolute, has a `..`, or is a line that's quoted or has a stray CR.
+- A list with NUL bytes is refused if it doesn't end with one, or begins with a byte-order mark. A
+  listed path is refused exactly when it's absolute, has a `..`, or is a line that's quoted, has a
+  stray CR or begins with a byte-order mark. One mark before a file's first line is passed over.
 - The rules, the roster and any accept lines come from the files that were named for them. Each line
   is split into words and a comment as described above, and keeps its number. A file with a stray CR
   is refused.
 - Each line of the ownership file that has words is one rule, in order, with that line's pattern
-  and owners. A line is refused exactly when it's taken for a heading, its pattern is refused, or an
-  owner isn't a name. The same goes for the accept file.
+  and owners. A line is refused exactly when it begins with a byte-order mark, it's taken for a
+  heading, its pattern is refused, or an owner isn't a name. The same goes for the accept file.
 - A pattern that begins with `[` or `^[` and ends with `]` is always taken for a heading. One that
   begins with neither never is.
 - A pattern covers the files that the table above says, so `/docs` covers all that's in docs, and

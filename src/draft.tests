@@ -33,7 +33,7 @@ test "adding the draft makes the check pass, whatever the files are called" (
 ) {
   list = paths.map(path => path.map(name => name.map(piece => copy piece.bytes).join("")).join("/"))
   var inputs = Inputs {
-    files: tree.parse_list(concat([list.join("\0"), "\0owned\0"])),
+    files: tree.parse_list(concat(["owned\0", list.join("\0"), "\0"])),
     rules: rules.parse("a* @Bo\n*.c @old @dee\n/owned @ana\n*/*\\ \n"),
     roster: roster.parse("active @ana\ndeparted @bo\nteam @old @bo"),
   }

@@ -14,26 +14,29 @@ table Entry.description(self) -> Str {
   :team(_)  => "a team"
 }
 
+// A roster may begin with a second byte-order mark, since one can hide nothing there.
+fn lines_of(text: Str) -> List<Line> { syntax.lines(text.trim_prefix("\u{feff}")) }
+
 pub fn parse(text: Str) -> Roster {
   claim if succeeds {
-    syntax.lines(text) returns written and result.is_read_from(written)
+    lines_of(text) returns written and result.is_read_from(written)
   }
 
   claim succeeds
-    == (syntax.lines(text) returns written
+    == (lines_of(text) returns written
       and (every line in written { is_well_formed(line) })
       and not has_contradiction(written))
 
   // Somebody who is marked as departed never reviews, whatever teams they're still in.
   claim if succeeds {
-    syntax.lines(text) returns written and every name: Name {
+    lines_of(text) returns written and every name: Name {
       every owners: List<Name> {
         if is_given(written, name, :departed) { not result.is_reviewer(owners, name) }
       }
     }
   }
 
-  lines = syntax.lines(text)
+  lines = lines_of(text)
   var roster = Roster { entries: Map() }
   for at, line in lines {
     invariant roster.is_read_from(lines[..at])

@@ -50,3 +50,8 @@ test "an invisible character can't undo a departure, or make one person two" {
   text = "active @bo\n{each("departed", "active")} @bo\u{200b}"
   expect parse(text) fails Mistake { line: 2, .. }
 }
+
+test "a byte-order mark can't hide a departure" {
+  expect parse("\u{feff}\u{feff}departed @bo").entries.has("@bo")
+  expect parse("active @ana\n\u{feff}departed @bo") fails Mistake { line: 2, .. }
+}

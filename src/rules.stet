@@ -49,7 +49,7 @@ pub fn parse(text: Str) -> List<Rule> {
 
   // A byte-order mark never changes what a line means.
   claim if succeeds {
-    every line in syntax.without_mark(text).lines() { not syntax.is_marked(line) }
+    every line in text.lines() { not syntax.is_marked(line) }
   }
 
   // Every line that has words is one rule, so none is skipped, moved or given other owners.
@@ -68,6 +68,7 @@ pub fn parse(text: Str) -> List<Rule> {
     })
 
   syntax.lines(text).map(line => {
+    syntax.check_line_start(line.text, line.number)
     if is_heading(line) {
       fail line.mistake(
         "GitLab's sections aren't supported (if this is a path, put a backslash before it)"

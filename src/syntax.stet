@@ -11,11 +11,17 @@ pub type Name = Text
 
 pub spec fn is_marked(text: [u8]) -> Bool { text is [0xef, 0xbb, 0xbf, ..] }
 
-// Some editors begin a file with a byte-order mark.
-pub fn without_mark(text: Str) -> Str {
-  claim result == if is_marked(text) { text.bytes[3..] } else { text.bytes }
+// `Str.lines` passes over the byte-order mark that some editors begin a file with. Joining two
+// files can leave another, which would pass for part of a name.
+pub fn check_line_start(line: [u8], number: Int) {
+  claim fails == is_marked(line)
 
-  text.trim_prefix("\u{feff}")
+  if line.starts_with("\u{feff}") {
+    fail Mistake {
+      line: number,
+      message: "there's a byte-order mark (U+FEFF) where a pattern or a path should begin",
+    }
+  }
 }
 
 pub fn check_line_end(line: Str, number: Int) {
@@ -43,12 +49,12 @@ spec fn are_lines_of(found: [Line], written: [Str]) -> Bool {
 }
 
 pub fn lines(text: Str) -> List<Line> {
-  claim if succeeds { are_lines_of(result, without_mark(text).lines()) }
+  claim if succeeds { are_lines_of(result, text.lines()) }
 
   // What an editor shows as two lines is never read as one, where a comment could hide the second.
-  claim fails == any line in without_mark(text).lines() { line.has('\r') }
+  claim fails == any line in text.lines() { line.has('\r') }
 
-  written = without_mark(text).lines()
+  written = text.lines()
   var found = List<Line>()
   for index, line in written {
     check_line_end(line, index + 1)

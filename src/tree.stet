@@ -99,25 +99,20 @@ pub fn parse_list(bytes: [u8]) -> List<Names> {
     are_distinct_files(result) and any parse_entries(given, by_lines) returned files {
       result == files
         and by_lines == not bytes.has(0)
-        and if by_lines {
-          given == syntax.without_mark(whole).lines()
-        } else {
-          given == whole.parts(0)
-        }
+        and if by_lines { given == whole.lines() } else { given == whole.parts(0) }
     }
   }
 
   claim fails == (is_damaged(bytes) or parse_entries failed _)
 
   text = system.decode_file_name(bytes)
-  if not bytes.has(0) {
-    return parse_entries(syntax.without_mark(text).lines(), is_by_lines: true)
-  }
+  if not bytes.has(0) { return parse_entries(text.lines(), is_by_lines: true) }
 
   if bytes is [0xff, 0xfe, ..] | [0xfe, 0xff, ..] {
     fail Mistake { line: 1, message: "the list is in UTF-16 (save it as UTF-8)" }
   }
 
+  syntax.check_line_start(bytes, 1)
   entries = text.split('\0').list()
   if bytes.last() != 0 {
     fail Mistake {
@@ -158,6 +153,7 @@ fn parse_entries(entries: [Str], is_by_lines: Bool) -> List<Names> {
     }
 
     line = index + 1
+    if is_by_lines { syntax.check_line_start(entry, line) }
     if is_by_lines { syntax.check_line_end(entry, line) }
     if is_by_lines and entry.starts_with("\"") {
       fail Mistake { line, message: "the path is quoted (use git ls-files -z)" }

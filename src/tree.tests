@@ -65,3 +65,5 @@ test "a list gives the files that a model finds" (entries: List<Entry>, separato
   lines = entries.map(entry => (if entry.has_dot { "./" } else { "" }) + entry.path())
   expect listed(lines.map(line => line + separator.text).join("")).sorted() == expected.sorted()
 }
+
+expect parse_list("\u{feff}\u{feff}a\n") fails Mistake { line: 1, .. }
