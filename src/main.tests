@@ -954,3 +954,28 @@ test "one byte-order mark at the start is passed over, and one inside a path is 
     expect check_list(list, "--accept accepted --draft-accept") == CommandResult { exit_code: 0 }
   })
 }
+
+test "a rule covers a name with a private-use character, and not one with an invalid byte"
+    with scenarios {
+  with_accept_file("* @ana @cy\n/x\u{10fe80}/ @bo\n", "", () => {
+    expect check_list("x\u{10fe80}/a\n", "").exit_code == 1
+    expect check_list(concat(["x", [0x80], "/a\n"]), "").exit_code == 0
+
+    write_file("owners", "* @bo\n/x\u{10fe80}/ @ana @cy\n*.\u{10feff} @ana @cy\n")
+    stdout = """
+      Unowned: 2 of 4 files
+        /README  1 file  line 1: @bo (departed)
+        /x/      1 file  line 1: @bo (departed)
+
+      Depends on one person: none
+
+      Rules that match nothing: none
+
+      Rules that never win: none
+
+      Names not in the roster: none
+      """
+    expect check_list("README\nx\u{10fe80}/a\nx/b\ny.\u{10feff}\n", "")
+      == CommandResult { exit_code: 1, stdout: "{stdout}\n" }
+  })
+}
