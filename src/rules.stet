@@ -1,14 +1,16 @@
 // The ownership file: one rule on each line, with a pattern and then its owners.
+import system
 import ./pattern { Pattern }
 import ./syntax { Line, Mistake, Name }
 
 // `text` is the pattern as it was written. A rule with no owners leaves its files unowned.
 pub data Rule { line: Int, text: Text, pattern: Pattern, owners: List<Name> }
 
+// A pattern is compared with paths, so it has to be escaped as they are.
 spec fn Rule.is_read_from(self, line: Line) -> Bool {
   @line == line.number
     and @text == line.words[0]
-    and @pattern.means(line.words[0])
+    and @pattern.means(system.escaped_name(line.words[0]))
     and line.has_names_from(1, @owners)
 }
 
