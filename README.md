@@ -71,7 +71,10 @@ comment.
 | `docs/**/*.md` | `**` stands for any number of folders |
 | `docs/**/` | all that's in the subfolders of docs, since a `**/` at the end is one folder or more |
 
-`?` is any one character, and `\` makes the next one literal, as in `my\ notes`.
+`?` is any one character, and `\` makes the next one literal, as in `my\ notes`. A pattern can spell
+any character, but only a wildcard covers a byte that isn't valid UTF-8, which counts as one character.
+The private-use characters U+10FE80 to U+10FEFF each count as four in a path. So one takes `????`, and
+the report prints it as four U+FFFD.
 
 GitLab's sections, each of which decides for itself, aren't supported. A pattern that begins with
 `[` or `^[` and ends with `]` is taken for a section's heading, and stops the run with exit code 2.
@@ -214,6 +217,8 @@ path that isn't ASCII:
   name, and the library's folding of case.
 - Telling a heading with spaces from a pattern such as `[id].tsx`.
 - `?` against a name that isn't ASCII, and just which backslashes get a pattern refused.
+- That a rule covers the name that it spells if that has one of U+10FE80 to U+10FEFF, and no name with
+  an invalid byte in its place. The proofs compare patterns and paths once both have been escaped.
 - The text of a draft, and that adding it makes the check pass. That's tried on generated trees with
   odd names, and with every character in an owner's name.
 - The report after its first line, `--each-file`, the widths of their columns, the command line and

@@ -6,7 +6,6 @@ import ./syntax { Line, Mistake, Name }
 // `text` is the pattern as it was written. A rule with no owners leaves its files unowned.
 pub data Rule { line: Int, text: Text, pattern: Pattern, owners: List<Name> }
 
-// A pattern is compared with paths, so it has to be escaped as they are.
 spec fn Rule.is_read_from(self, line: Line) -> Bool {
   @line == line.number
     and @text == line.words[0]
@@ -43,6 +42,10 @@ fn closes_first_bracket(text: [u8]) -> Bool {
   false
 }
 
+// A path holds its invalid bytes as private-use characters, and escapes those that it really has.
+// So a pattern has to be escaped in the same way.
+fn pattern_of(line: Line) -> Pattern { pattern.parse(system.decode_file_name(line.words[0])) }
+
 pub fn parse(text: Str) -> List<Rule> {
   // A GitLab heading is never taken for a rule, whatever follows it.
   claim if succeeds {
@@ -65,7 +68,7 @@ pub fn parse(text: Str) -> List<Rule> {
     == (syntax.lines(text) returns lines and every line in lines {
       not syntax.is_marked(line.text)
         and not is_heading(line)
-        and pattern.parse(line.words[0]) succeeds
+        and pattern_of(line) succeeds
         and line.has_only_names_from(1)
     })
 
@@ -80,7 +83,7 @@ pub fn parse(text: Str) -> List<Rule> {
     Rule {
       line: line.number,
       text: line.words[0],
-      pattern: pattern.parse(line.words[0]) catch problem { fail line.mistake(problem.message) },
+      pattern: pattern_of(line) catch problem { fail line.mistake(problem.message) },
       owners: line.names_from(1),
     }
   })

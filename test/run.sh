@@ -62,6 +62,16 @@ expect_exit 0 "$PROGRAM" repo --rules owners --roster roster --only src
 expect_exit 2 "$PROGRAM" repo --rules owners --roster roster --only away
 expect_exit 2 "$PROGRAM" repo --rules owners --roster roster --only empty
 
+# A walk, a rule, an accept line and --only all read U+10FE80 alike.
+private=$(printf 'x\364\217\272\200')
+mkdir "repo/$private"
+touch "repo/$private/a"
+printf '* @web\n/%s/ @bo\n' "$private" > owners
+expect_exit 1 "$PROGRAM" repo --rules owners --roster roster --only "$private" --draft-accept
+echo '/x????/ @bo' | diff - out
+echo "/$private/ @bo" > accepted
+expect_exit 0 "$PROGRAM" repo --rules owners --roster roster --accept accepted
+
 echo '* @web' > owners
 expect_exit 0 "$PROGRAM" repo --rules owners --roster roster
 expect_exit 2 "$PROGRAM" repo --rules owners --roster missing
