@@ -979,3 +979,14 @@ test "a rule covers a name with a private-use character, and not one with an inv
       == CommandResult { exit_code: 1, stdout: "{stdout}\n" }
   })
 }
+
+test "a draft begins with a line break if the accept file's last line has none" with scenarios {
+  with_accept_file("* @ana @cy\n/old/ @bo\n/new/\n", "/old/ @bo", () => {
+    options = "--accept accepted --draft-accept"
+    expect check_list("README\nold/a\nnew/k\n", options)
+      == CommandResult { exit_code: 1, stdout: "\n/new/\n" }
+
+    write_file("accepted", "/old/ @bo # known")
+    expect check_list("README\nold/a\n", options) == CommandResult { exit_code: 0 }
+  })
+}
