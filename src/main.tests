@@ -643,11 +643,11 @@ test "with --accept, the command's output and exit code match a model" (
     expect without_padding(listing_run.stdout) == world.expected_each_file(files, accept)
     expect listing_run.exit_code == world.expected_exit_code(files, accept)
 
-    drafted = world.expected_draft(files, accept)
+    drafted = world.expected_draft(files, accept, layout)
     expect check_list(list, "--accept accepted --draft-accept")
       == CommandResult { exit_code: world.expected_exit_code(files, accept), stdout: drafted }
 
-    write_file("accepted", "{layout.rules_text(accept)}\n{drafted}")
+    write_file("accepted", layout.rules_text(accept) + drafted)
     expect check_list(list, "--accept accepted").exit_code == 0
   })
 }
@@ -920,10 +920,10 @@ test "with --only, the command's output and exit code match a model" (
     expect without_padding(listing_run.stdout) == world.expected_each_file(checked, accept)
     expect listing_run.exit_code == exit_code
 
-    drafted = world.expected_draft(files, accept, top)
+    drafted = world.expected_draft(files, accept, Layout {}, top)
     expect run_command("{command} --draft-accept") == CommandResult { exit_code, stdout: drafted }
 
-    write_file("accepted", "{Layout {}.rules_text(accept)}\n{drafted}")
+    write_file("accepted", Layout {}.rules_text(accept) + drafted)
     expect run_command(command).exit_code == 0
   })
 }
@@ -988,5 +988,23 @@ test "a draft begins with a line break if the accept file's last line has none" 
 
     write_file("accepted", "/old/ @bo # known")
     expect check_list("README\nold/a\n", options) == CommandResult { exit_code: 0 }
+  })
+}
+
+test "adding the draft makes the check pass, wherever the accept file was cut off" with scenarios {
+  whole = "\u{feff}# Known\n/old/ @bo \t# why\\\r\n\n \n/my\\ notes/\n"
+  accepted = whole.first_bytes(each(0..=whole.size))
+  with_accept_file("* @ana @cy\n/old/ @bo\n/new/\n", accepted, () => {
+    list = "README\nold/a\nnew/k\n"
+    drafted = check_list(list, "--accept accepted --draft-accept")
+
+    // These end in half a name, half an escape or half a line break, so the file is refused.
+    if ["@", `my\`, "\r"].any(ending => accepted.ends_with(ending)) {
+      expect drafted.exit_code == 2 and drafted.stdout == ""
+      return
+    }
+
+    write_file("accepted", accepted + drafted.stdout)
+    expect check_list(list, "--accept accepted --draft-accept") == CommandResult { exit_code: 0 }
   })
 }

@@ -262,7 +262,8 @@ pub fn World.expected_each_file(self, files: [File], accept: [ModelRule]? = none
 pub fn World.expected_draft(
   self,
   files: [File],
-  accept: [ModelRule]?,
+  accept: [ModelRule],
+  layout: Layout,
   top: Folder = :whole,
 ) -> Text {
   var text = ""
@@ -273,7 +274,8 @@ pub fn World.expected_draft(
     if not left.is_empty() { text.add("{path}{names.join("")}\n") }
   }
 
-  text
+  is_line_open = if accept.is_empty() { layout.has_mark } else { not layout.has_last_break }
+  if is_line_open and not text.is_empty() { "\n" + text } else { text }
 }
 
 pub fn World.expected_exit_code(self, files: [File], accept: [ModelRule]? = none) -> u8 {
@@ -287,6 +289,7 @@ pub data Layout {
   has_comments: Bool = false,
   has_capitals: Bool = false,
   has_cr_lf: Bool = false,
+  has_last_break: Bool = false,
   has_people_first: Bool = false,
 }
 
@@ -301,7 +304,9 @@ fn Layout.line(self, first_word: Str, owners: [Text]) -> Text {
 }
 
 fn Layout.text(self, lines: [Text]) -> Text {
-  (if @has_mark { "\u{feff}" } else { "" }) + lines.join(if @has_cr_lf { "\r\n" } else { "\n" })
+  line_break = if @has_cr_lf { "\r\n" } else { "\n" }
+  end = if @has_last_break and not lines.is_empty() { line_break } else { "" }
+  (if @has_mark { "\u{feff}" } else { "" }) + lines.join(line_break) + end
 }
 
 pub fn Layout.rules_text(self, rules: [ModelRule]) -> Text {
