@@ -20,7 +20,7 @@
 10. No path or name is ever shortened, and a long one pads no other row past 60.
 11. No file is accepted by a line that leaves out an owner that its rule names.
 12. Accepting changes nobody's ownership.
-13. Adding the draft to the accept file makes the same check pass.
+13. Adding the draft to the accept file makes the same check pass, however that file ends.
 14. Deleting all the accept lines that aren't needed changes no file's acceptance, even outside
     the folder of `--only`.
 15. A file has the same deciding rule, reviewers and acceptance with `--only` as without it.
@@ -41,7 +41,8 @@
   aren't accepted name, once each, in lower case and sorted.
 - In a draft's path, a backslash goes before each space, `*`, `?` and backslash. Each character or
   invalid byte that the report would replace or leave out becomes `?`.
-- A draft never begins with a line break, so the file that it's added to has to end with one.
+- A draft that has lines begins with a line break just if the file of `--accept` isn't empty and doesn't
+  end with one. A file that has only a byte-order mark isn't empty.
 - A Greek question mark in a name is folded to `;`, and a draft writes it back as the question mark,
   since a name with `;` would be refused.
 - `--draft-accept` is refused together with `--each-file`.

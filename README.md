@@ -123,8 +123,8 @@ rule that gives it an owner, and have CI run:
 The report now begins with `Unowned and not accepted`, which are the files that fail the check. It
 ends with `Unowned but accepted` and `Accept lines not needed`. To keep the file up:
 - When a new gap fails the check, give it an owner. Or accept it, by running the same command with
-  `--draft-accept >> accepted`, which adds lines only for what isn't accepted yet. The file has to
-  end with a line break first.
+  `--draft-accept >> accepted`, which adds lines only for what isn't accepted yet. If the file
+  doesn't end with a line break, the draft begins with one.
 - Delete the lines that aren't needed, or they'll accept a gap that comes back. They're only advice,
   and can all go at once. Each file is credited to the last line that accepts it, which
   `--each-file` shows, and a line isn't needed if it's credited with none.
@@ -220,7 +220,7 @@ path that isn't ASCII:
 - That a rule covers the name that it spells if that has one of U+10FE80 to U+10FEFF, and no name with
   an invalid byte in its place. The proofs compare patterns and paths once both have been escaped.
 - The text of a draft, and that adding it makes the check pass. That's tried on generated trees with
-  odd names, and with every character in an owner's name.
+  odd names, with every character in an owner's name, and with an accept file cut off at each byte.
 - The report after its first line, `--each-file`, the widths of their columns, the command line and
   the error messages.
 - Speed. test/large.sh times a million files with and without 500 rules such as `*.js`, and

@@ -18,6 +18,7 @@ pub data Inputs {
   rules: List<Rule>,
   roster: Roster,
   accept_lines: List<Rule>? = none,
+  accept_ends_mid_line: Bool = false,
   folder: Names = [],
 }
 

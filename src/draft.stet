@@ -9,6 +9,9 @@ pub fn text(inputs: Inputs, found: Audit) -> Text {
   // There's something to add just if the check fails.
   claim result.is_empty() == (found.count(are_accepted: false) == 0)
 
+  // Its first line is never joined to the accept file's last.
+  claim if inputs.accept_ends_mid_line { result.is_empty() or result.starts_with("\n") }
+
   var lines = ""
   for area, files in found.areas {
     invariant lines.is_empty() == every done, listed in found.areas {
@@ -26,7 +29,7 @@ pub fn text(inputs: Inputs, found: Audit) -> Text {
     lines.push('\n')
   }
 
-  lines
+  if inputs.accept_ends_mid_line and not lines.is_empty() { "\n" + lines } else { lines }
 }
 
 spec fn is_named_by(winner: Int?, inputs: Inputs, owner: Name) -> Bool {

@@ -8,7 +8,7 @@ import ./audit { Audit, Inputs }
 import ./draft
 import ./report
 import ./roster
-import ./rules
+import ./rules { Rule }
 import ./syntax { Mistake }
 import ./tree { Names }
 
@@ -209,9 +209,10 @@ fn read_inputs(options: Options) -> Inputs {
           and rules.parse(text) returns parsed
           and result.accept_lines is some(lines)
           and identical(lines, parsed)
+          and result.accept_ends_mid_line == (text.size > 0 and text[text.size - 1] != '\n')
       }
     } else {
-      result.accept_lines is none
+      result.accept_lines is none and not result.accept_ends_mid_line
     }
   }
 
@@ -252,10 +253,18 @@ fn read_inputs(options: Options) -> Inputs {
       or any files_in returned files { not has_files(options.checked_folder(), files) }
   }
 
+  parsed_rules = parse_file(options.rules, rules.parse)
+  parsed_roster = parse_file(options.roster, roster.parse)
+  (accept_lines, accept_ends_mid_line): (List<Rule>?, Bool) = match options.accept {
+    some(file) => parse_file(file, text => (some(rules.parse(text)), syntax.ends_mid_line(text)))
+    none => (none, false)
+  }
+
   inputs = Inputs {
-    rules: parse_file(options.rules, rules.parse),
-    roster: parse_file(options.roster, roster.parse),
-    accept_lines: if options.accept is some(file) { parse_file(file, rules.parse) } else { none },
+    rules: parsed_rules,
+    roster: parsed_roster,
+    accept_lines,
+    accept_ends_mid_line,
     files: read_files(options),
     folder: options.checked_folder(),
   }
