@@ -1008,3 +1008,39 @@ test "adding the draft makes the check pass, wherever the accept file was cut of
     expect check_list(list, "--accept accepted --draft-accept") == CommandResult { exit_code: 0 }
   })
 }
+
+test "rules for folders with spaces or with shared names take their turn among the others"
+    with scenarios {
+  rules_text = """
+    * @ana @cy
+    /projects/Project\\ 1/src/ @ana
+    /projects/Project\\ 1/ @bo
+    /projects/Project\\ 2/ @bo
+    Project\\ 2/ @cy
+    /projects/Project\\ 3/ @bo
+    /a0/b1/ @dee
+    /b1/a0/ @dee
+    """
+  with_accept_file(rules_text, "", () => {
+    list = "projects/Project 1/src/a.c\nprojects/Project 10/src/b.c\nprojects/Project 2/c.c\nprojects/Project_3/d.c\na0/b1/e.c\na0/a0/b1/f.c\n"
+    stdout = """
+      Unowned: 2 of 6 files
+        /a0/b1/               1 file  line 7: @dee (departed)
+        /projects/Project 1/  1 file  line 3: @bo (departed)
+
+      Depends on one person: 1 of 6 files
+        /projects/Project 2/  1 file  @cy
+
+      Rules that match nothing: 2
+        line 6  /projects/Project\\ 3/
+        line 8  /b1/a0/
+
+      Rules that never win: 2
+        line 2  /projects/Project\\ 1/src/  overridden by line 3
+        line 4  /projects/Project\\ 2/      overridden by line 5
+
+      Names not in the roster: none
+      """
+    expect check_list(list, "") == CommandResult { exit_code: 1, stdout: "{stdout}\n" }
+  })
+}
