@@ -36,12 +36,17 @@ A folder is read as it is on disk, with any build output. To check only what git
 Beware that git lists a submodule as one file, which `/vendor/lib` covers and `/vendor/lib/` doesn't.
 So write a submodule's rule with no slash at the end.
 
-A million files under 5,000 rules take about 2 seconds and 450 MB, if nearly every rule names a
-folder of its own or a kind of file. 500 rules such as `*.js` or `**/*.min.js` add next to nothing.
-Other wildcards, such as `*_test.go`, are tried on every file unless the rule also names a folder,
-and each hundred of those add 15 to 20 seconds. Teams are expanded once for each rule, so 5,000
-rules that all name a team of 10,000 people add 5 to 10 seconds. An accept file that's a draft of
-100,000 lines about doubles the time of a run. Its other lines cost what they would as rules.
+A million files under 5,000 rules take about 2 seconds, if nearly every rule names a folder of its own
+or a kind of file. 500 rules such as `*.js` or `**/*.min.js` add next to nothing. Other wildcards, such
+as `*_test.go`, are tried on every file unless the rule also names a folder, and each hundred of those
+add 15 to 20 seconds. A folder that comes after a wildcard helps only if it has a rare name, so 5,000
+rules such as `**/a0/b0/c0/d0/` take 15 seconds. Teams are expanded once for each rule, so 5,000 rules
+that all name a team of 10,000 people add 5 to 10 seconds. An accept file that's a draft of 100,000
+lines about doubles the time of a run. Its other lines cost what they would as rules.
+
+Memory depends mostly on the number of files, and on how many names their paths have and how long
+those are. A million files take about 300 MB with paths of four names, 450 MB with six and 800 MB with
+ten. Many separate gaps or a long accept file add to that, and 100,000 of either can add 500 MB.
 
 ## If the tree changes during a run
 A walk reads one folder at a time. If the top, or a folder that it has found, is moved, removed or
@@ -223,8 +228,9 @@ path that isn't ASCII:
   odd names, with every character in an owner's name, and with an accept file cut off at each byte.
 - The report after its first line, `--each-file`, the widths of their columns, the command line and
   the error messages.
-- Speed. test/large.sh times a million files with and without 500 rules such as `*.js`, and
-  test/large_draft.sh times them with drafts of 100,000 lines.
+- Speed. test/large.sh times a million files with and without 500 rules such as `*.js`,
+  test/large_folders.sh with 5,000 rules for folders whose names have spaces or are shared, and
+  test/large_draft.sh with drafts of 100,000 lines.
 
 The whole report, `--each-file`, the draft and the exit code are compared with an independent model,
 on generated trees, rules, rosters and accept files, with and without `--only`. Lists of files and

@@ -34,7 +34,7 @@ pub spec fn is_credit(
 
 // Gives the last line that accepts each file, so a later line never takes an acceptance away.
 pub fn find_credits(lines: [Rule], files: [Names], named: [[Name]?]) -> List<Int?> {
-  proved require named.size == files.size
+  proved require named.size == files.size, tree.is_ascending(files)
   claim result.size == files.size
   claim every file, credit in result { is_credit(credit, lines, files[file], named[file], 0) }
 

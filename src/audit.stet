@@ -193,6 +193,7 @@ pub fn Audit.new(inputs: Inputs) -> Audit {
 }
 
 fn credits_of(inputs: Inputs, winners: [Int?], standings: [Standing]) -> List<Int?> {
+  proved require tree.is_ascending(inputs.files)
   proved require are_winners(winners, inputs.rules, inputs.files), standings.size == winners.size
   proved require every file, standing in standings {
     (standing is :unowned) == inputs.is_unowned(inputs.files[file])

@@ -8,7 +8,9 @@ import ./tree { Names }
 pub type NameIndex { all_files: List<Int>, files_with: Map<List<u8>, List<Int>> }
 
 pub spec fn NameIndex.describes(self, files: [Names]) -> Bool {
-  @all_files == range_list(0, files.size) and lists_first_files(@files_with, files, files.size)
+  tree.is_ascending(files)
+    and @all_files == range_list(0, files.size)
+    and lists_first_files(@files_with, files, files.size)
 }
 
 spec fn lists_first_files(
@@ -24,6 +26,7 @@ spec fn lists_first_files(
 }
 
 pub fn NameIndex.new(rules: [Rule], files: [Names]) -> NameIndex {
+  proved require tree.is_ascending(files)
   claim result.describes(files)
 
   var files_with = Map<List<u8>, List<Int>>(), longest = 0
@@ -82,12 +85,21 @@ pub spec fn has_every_match(listed: [Int], wanted: Pattern, files: [Names]) -> B
   }
 }
 
-// The files that have the rarest of the pattern's keys.
+// The files that begin with the pattern's fixed names, or those that have its rarest key if they're
+// fewer.
 pub fn NameIndex.candidates(self, wanted: Pattern, files: [Names]) -> [Int] {
   proved require @describes(files)
   claim has_every_match(result, wanted, files)
 
-  var fewest = @all_files[..]
+  start = wanted.fixed_start()
+  prove every names in files {
+    if spells(wanted.steps, names) { start.is_prefix_of(names) }
+  } by {
+    pattern.path_has_fixed_start(wanted.steps, names, start)
+  }
+
+  (first, end) = tree.range_of(files, start)
+  var fewest = @all_files[first..end]
   for step in wanted.steps {
     if step.key() is some(key)
         and @files_with.get(key) is some(listed)

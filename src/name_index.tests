@@ -13,7 +13,7 @@ test "a rule for a kind of file is tried on just the files that it covers" (
   kinds: List<List<Piece>>,
   paths: List<List<List<Piece>>>,
 ) {
-  files = paths.map(path => path.map(name => spelled(name)))
+  files = Set.of(paths.map(path => path.map(name => spelled(name)))).keys().sorted()
   start = each("", "**/")
   parsed = rules.parse(kinds.map(kind => "{start}*.{spelled(kind)}\n").join(""))
   index = NameIndex(parsed, files)

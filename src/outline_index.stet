@@ -1,5 +1,5 @@
 // Narrows down the files that an accept line has to be tried on, by the path that it spells from
-// the top of the tree. A draft may have 100,000 lines, whose names are all common, or are escaped
+// the top of the tree. A draft may have 100,000 lines, whose names are all common, or have a `?`
 // and so have no key in a NameIndex.
 import ./pattern { begins_as, outline_of, slashed }
 import ./rules { Rule }

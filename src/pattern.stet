@@ -11,7 +11,7 @@ part proofs/pattern_outline
 // A pattern is a list of steps, which have to use up all of a file's path between them.
 pub type Step =
   | exact(Text)                         // one name
-  | wildcard(text: Text, ending: Text)  // one name, by a pattern with `*`, `?` or `\` in it
+  | wildcard(text: Text, ending: Text)  // one name, by a pattern with a `*` or `?` wildcard
   | any_names                           // any number of names, or none
 
 pub type Pattern { pub readonly steps: List<Step> }
@@ -78,9 +78,34 @@ fn parse_step(name: Str) -> Step {
 
   if name.replace(`\\`, "").ends_with(`\`) { fail Problem.dangling_slash }
   if name == "**" { return :any_names }
+  if unescape(name) is some(bytes) {
+    return :exact(bytes.into_text() else panic("only backslashes were taken out"))
+  }
 
-  last_special = name.bytes.find_last_where(byte => special.has(byte)) else return :exact(name)
+  last_special = name.bytes.find_last_where(byte => special.has(byte)) else panic("it's a wildcard")
   :wildcard(name, name[last_special + 1..])
+}
+
+// The one name that's written, or none if there's a wildcard.
+fn unescape(written: [u8]) -> List<u8>? {
+  claim result == unescaped(written)
+
+  var name = List<u8>(), at = 0
+  while at < written.size {
+    invariant 0 <= at <= written.size
+    invariant if unescaped(written[at..]) is some(rest) {
+      unescaped(written) == name + rest
+    } else {
+      unescaped(written) is none
+    }
+
+    if written[at] is '*' | '?' { return none }
+    if written[at] == '\\' and at + 1 < written.size { at += 1 }
+    name.push(written[at])
+    at += 1
+  }
+
+  name
 }
 
 fn Step.accepts(self, name: Str) -> Bool {
@@ -120,6 +145,23 @@ pub fn Step.key(self) -> [u8]? {
     :wildcard(_, ending) if ending.starts_with(".") => ending.bytes
     else => none
   }
+}
+
+// The names that every path that the pattern covers begins with.
+pub fn Pattern.fixed_start(self) -> Names {
+  claim is_fixed_start(result, @steps)
+
+  var start = Names()
+  for step in @steps {
+    :exact(name) = step else break
+    start.push(name)
+  }
+
+  start
+}
+
+pub spec fn is_fixed_start(start: [Text], steps: [Step]) -> Bool {
+  start.size <= steps.size and every at, name in start { steps[at] == :exact(name) }
 }
 
 // What it means for steps to match a path.

@@ -82,6 +82,16 @@ pub fn files_among(take paths: List<Names>) -> List<Names> {
   files
 }
 
+// The first of the files whose paths begin with these names, and the index after the last.
+pub fn range_of(files: [Names], start: Names) -> (Int, Int) {
+  proved require is_ascending(files)
+  claim 0 <= result.0 <= result.1 <= files.size
+  claim every at, file in files { start.is_prefix_of(file) == (result.0 <= at < result.1) }
+
+  first = files.partition_point(file => file < start)
+  (first, first + files[first..].partition_point(file => file.starts_with(start)))
+}
+
 // The list has NUL bytes, but they aren't the ends of whole paths.
 spec fn is_damaged(bytes: [u8]) -> Bool {
   bytes.has(0)

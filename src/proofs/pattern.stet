@@ -38,3 +38,11 @@ pub proof fn key_is_in_path(steps: [Step], names: [Text], step: Step, key: [u8])
   if names.size > 0 { key_is_in_path(steps, names[1..], step, key) }
   if steps.size > 0 and names.size > 0 { key_is_in_path(steps[1..], names[1..], step, key) }
 }
+
+pub proof fn path_has_fixed_start(steps: [Step], names: [Text], start: [Text]) {
+  require is_fixed_start(start, steps)
+  claim if spells(steps, names) { start.is_prefix_of(names) }
+  decreases start.size
+
+  if start.size > 0 and names.size > 0 { path_has_fixed_start(steps[1..], names[1..], start[1..]) }
+}

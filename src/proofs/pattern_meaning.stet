@@ -3,10 +3,33 @@ part of pattern
 
 spec fn is_step_for(step: Step, written: [u8]) -> Bool {
   match step {
-    :exact(name) => name == written and is_plain(written)
+    :exact(name) => unescaped(written) == name.bytes
     :wildcard(text, ending) =>
       text == written and written != "**" and is_plain(ending) and written.ends_with(ending)
     :any_names => written == "**"
+  }
+}
+
+spec fn unescaped(written: [u8]) -> [u8]? {
+  decreases written.size
+
+  if written.size == 0 { return [] }
+  if written[0] is '*' | '?' { return none }
+
+  at = if written[0] == '\\' and written.size > 1 { 1 } else { 0 }
+  [written[at]] + try unescaped(written[at + 1..])
+}
+
+proof fn escaped_text_matches_one_name(written: [u8], name: [u8]) {
+  claim if unescaped(written) is some(wanted) {
+    glob.matches_bytewise(written, name) == (name == wanted)
+  }
+
+  decreases written.size
+
+  if written.size > 0 and name.size > 0 {
+    size = if written[0] == '\\' and written.size > 1 { 2 } else { 1 }
+    escaped_text_matches_one_name(written[size..], name[1..])
   }
 }
 
@@ -57,7 +80,7 @@ proof fn step_matches_as_written(step: Step, written: [u8], name: Text) {
   if step is :wildcard(_, ending) {
     if glob.matches_bytewise(written, name) { match_has_the_ending(written, name, ending) }
   } else {
-    plain_text_matches_itself(written, name)
+    escaped_text_matches_one_name(written, name)
   }
 }
 
