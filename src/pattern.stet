@@ -92,7 +92,6 @@ fn unescape(written: [u8]) -> List<u8>? {
 
   var name = List<u8>(), at = 0
   while at < written.size {
-    invariant 0 <= at <= written.size
     invariant if unescaped(written[at..]) is some(rest) {
       unescaped(written) == name + rest
     } else {
