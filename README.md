@@ -176,14 +176,15 @@ Reading the inputs:
 - A pattern that begins with `[` or `^[` and ends with `]` is always taken for a heading. One that
   begins with neither never is.
 - A pattern covers the files that the table above says, so `/docs` covers all that's in docs, and
-  nothing in docs2 or src/docs. For a pattern with `?`, that's proved only on ASCII paths.
+  nothing in docs2 or src/docs. For a pattern with `?`, that's proved only on ASCII paths. Patterns and
+  paths that have one of U+10FE80 to U+10FEFF are only tested.
 - A name is active, departed, a team or in a team exactly when a line of the roster says so. A name
   that's marked as departed never reviews. The roster's lines are refused exactly when one is
   malformed or they give a name two roles.
 - The folder that's checked is the one that `--only` names, or else the whole tree. A file is in it
   exactly when its path is the folder's path with more names after it.
 - Only two other things stop the inputs being read. One is having no files to check. The other is a
-  read that fails, as it does for rules, a roster or an accept file that aren't UTF-8.
+  read or a walk that fails, as a read does for rules, a roster or an accept file that aren't UTF-8.
 
 Working out the answer:
 - The last rule that matches a file decides it, and a file that no rule matches is unowned.
@@ -217,7 +218,8 @@ path that isn't ASCII:
 
 ## What's only tested
 - That reading one folder finds all that's in it but git's data, and fails if it's unreadable or has
-  left its place. Folders are moved, removed and replaced before each of a run's file operations.
+  left its place, but not if a file comes or goes. Folders are moved, removed and replaced before
+  each of a run's file operations.
 - Which words are names, and that names ignore case. The proofs use the program's own test for a
   name, and the library's folding of case.
 - Telling a heading with spaces from a pattern such as `[id].tsx`.
