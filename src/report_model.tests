@@ -231,7 +231,7 @@ fn World.expected_acceptances(self, files: [File], accept: [ModelRule], top: Fol
   @expected_gaps("Unowned but accepted", checked, accepted, top) + unneeded
 }
 
-// What the report says can be deleted is judged by all of the files, by rules 6 and 14 of NOTES.md.
+// What the report says can be deleted is judged by all of the files, by rule 4 of NOTES.md.
 pub fn World.expected_report(
   self,
   files: [File],
