@@ -7,33 +7,52 @@ import ./report_model { File, Folder, Layout, ModelRule, World, without_padding 
 
 const sample_roster = """
   active @ana @cy
-  departed @bo
+  departed @bo @dee
   team @web @ana @bo
   team @all @web @cy
   team @old @older
   team @older @bo
+  team @acme/old @bo
   """
 
 const inputs = "--rules owners --roster roster"
 
-// Runs `scene` on a machine that has the rules, the sample roster, and the files in "repo".
-fn with_repo(paths: [Str], rules_text: Str, scene: fn()) {
+// Runs `scene` on a machine that has these rules in "owners", and the sample roster in "roster".
+fn with_rules(rules_text: Str, scene: fn()) {
   scenarios.run(main, autostart: false, () => {
-    for path in paths { write_file("repo/{path}", "") }
     write_file("owners", rules_text)
     write_file("roster", sample_roster)
     scene()
   })
 }
 
-// The part of the report that begins with `title`.
+// The same, with an empty file at each of these paths in the folder "repo".
+fn with_repo(paths: [Str], rules_text: Str, scene: fn()) {
+  with_rules(rules_text, () => {
+    for path in paths { write_file("repo/{path}", "") }
+    scene()
+  })
+}
+
+fn check_repo(options: Str = "") -> CommandResult { run_command("repo {inputs} {options}") }
+
+fn check_list(list: [u8], options: Str = "") -> CommandResult {
+  write_file("list", list)
+  run_command("--files-from list {inputs} {options}")
+}
+
+// The part of the report on "repo" that begins with `title`.
 fn section(title: Str) -> Text {
-  report_text = run_command("repo {inputs}").stdout
+  report_text = check_repo().stdout
   copy (report_text.split_text("\n\n").first_where(part => part.starts_with(title))
     else "").trim_end()
 }
 
-fn failure(message: Str) -> CommandResult {
+// The three ways in which a run ends. `lines` is all that it prints, but for the last line break.
+fn passing(lines: Str) -> CommandResult { CommandResult { exit_code: 0, stdout: "{lines}\n" } }
+fn failing(lines: Str) -> CommandResult { CommandResult { exit_code: 1, stdout: "{lines}\n" } }
+
+fn refusal(message: Str) -> CommandResult {
   CommandResult { exit_code: 2, stderr: "unowned: {message}\n" }
 }
 
@@ -52,12 +71,12 @@ test "hidden folders are searched, but git's own isn't even opened" with scenari
 
 test "each gap says why nobody answers for it" with scenarios {
   paths = ["NOTICE", "old/a", "old/b/c", "old/d", "src/a", "src/gen/b"]
-  with_repo(paths, "/src/ @all\n/old/b/ @old @dee\n/old/a @bo\ngen/", () => {
+  with_repo(paths, "/src/ @all\n/old/b/ @old @zed\n/old/a @bo\ngen/", () => {
     expect section("Unowned") == """
       Unowned: 5 of 6 files
         /NOTICE     1 file  no rule matches
         /old/      3 files  no rule matches
-                            line 2: @old (no active members), @dee (not in the roster)
+                            line 2: @old (no active members), @zed (not in the roster)
                             line 3: @bo (departed)
         /src/gen/   1 file  line 4 names no owners
       """
@@ -105,25 +124,23 @@ test "names that the roster doesn't list are shown with where they're used" with
 
 test "--each-file shows who really answers for each file" with scenarios {
   with_repo(["NOTICE", "old/a", "src/a"], "/old/ @old\n/src/ @cy @all", () => {
-    stdout = """
+    expect check_repo("--each-file") == failing("""
       /NOTICE  no rule  nobody
       /old/a   line 1   nobody
       /src/a   line 2   @ana @cy
-      """
-    expect run_command("repo {inputs} --each-file")
-      == CommandResult { exit_code: 1, stdout: "{stdout}\n" }
+      """)
   })
 }
 
 test "a list of files gives the same report as their folder" with scenarios {
   with_repo(["a", "b/c", "b/d"], "/a @web", () => {
-    expected = run_command("repo {inputs}")
+    expected = check_repo()
     write_file("list", "b/d\na\nb/c\n")
     expect run_command("--files-from list {inputs}") == expected
     expect run_command("--files-from - {inputs}", input: "a\0b/c\0b/d\0") == expected
-    expect run_command("--files-from - {inputs}") == failure("there are no files to check")
+    expect run_command("--files-from - {inputs}") == refusal("there are no files to check")
     expect run_command("--files-from - {inputs}", input: "a\n/b")
-      == failure("-:2: a path has to start at the top of the tree, and have no ..")
+      == refusal("-:2: a path has to start at the top of the tree, and have no ..")
   })
 }
 
@@ -139,16 +156,16 @@ test "an input that's named twice is refused, so that neither file is ignored" w
     write_file("list", "a")
     option = each("--files-from", "--rules", "--roster", "--accept")
     expect run_command("{option} first --files-from list {inputs} --accept owners")
-      == failure("{option} was given twice (see --help)")
+      == refusal("{option} was given twice (see --help)")
   })
 }
 
 test "only an unowned file makes the exit code 1" with scenarios {
   with_repo(["a", "b"], "a @bo\n* @ana\n/gone @bo", () => {
-    expect run_command("repo {inputs}").exit_code == 0
+    expect check_repo().exit_code == 0
     expect section("Unowned") == "Unowned: none"
     write_file("owners", "* @ana\na @bo")
-    expect run_command("repo {inputs}").exit_code == 1
+    expect check_repo().exit_code == 1
   })
 }
 
@@ -156,24 +173,23 @@ test "a file's name can't forge a line of the report" with scenarios {
   with_repo(["a", "b\n\u{1b}c"], "a @all", () => {
     expect section("Unowned")
       == "Unowned: 1 of 2 files\n  /b\u{fffd}\u{fffd}c  1 file  no rule matches"
-    expect run_command("repo {inputs} --each-file").stdout.lines()[1]
-      == "/b\u{fffd}\u{fffd}c  no rule  nobody"
+    expect check_repo("--each-file").stdout.lines()[1] == "/b\u{fffd}\u{fffd}c  no rule  nobody"
   })
 }
 
 test "a word that's refused can't steer the terminal" with scenarios {
   with_repo(["a"], "* @a\u{1b}[2J", () => {
-    outcome = run_command("repo {inputs}")
+    outcome = check_repo()
     expect outcome.exit_code == 2 and not outcome.stderr.contains("\u{1b}")
   })
 }
 
 test "a tree that's missing, empty or partly unreadable gives no report" with scenarios {
   with_repo(["a", "secret/b", "empty/.git"], "* @all", () => {
-    expect run_command("nowhere {inputs}") == failure(`"nowhere": no such file or folder`)
-    expect run_command("repo/empty {inputs}") == failure("there are no files to check")
+    expect run_command("nowhere {inputs}") == refusal(`"nowhere": no such file or folder`)
+    expect run_command("repo/empty {inputs}") == refusal("there are no files to check")
     file_details.chmod("repo/secret", 0)
-    expect run_command("repo {inputs}") == failure(`"repo/secret": access is denied`)
+    expect check_repo() == refusal(`"repo/secret": access is denied`)
   })
 }
 
@@ -211,7 +227,7 @@ test "a folder that's renamed during the walk doesn't hide its gap" with scenari
     outcome =
       run_with_change("repo {inputs}", operation, () => io.rename("repo/pay", "repo/payments"))
     expect outcome.exit_code == 1 and outcome.stdout.starts_with("Unowned: 1 of 2 files\n")
-      or outcome == failure(`"repo/pay": no such file or folder`)
+      or outcome == refusal(`"repo/pay": no such file or folder`)
   })
 }
 
@@ -295,13 +311,11 @@ test "on a disk that doesn't list kinds, each name is looked up, and has to be t
 
 test "a mistake in the rules or the roster is reported with its line" with scenarios {
   with_repo(["a"], "* @all\na//b @ana", () => {
-    expect run_command("repo {inputs}")
-      == failure("owners:2: a pattern can't have two slashes in a row")
+    expect check_repo() == refusal("owners:2: a pattern can't have two slashes in a row")
     write_file("owners", "* @all")
     write_file("roster", "\n\nleft @bo")
-    expect run_command("repo {inputs}")
-      == failure("roster:3: a line has to begin with active, departed or team")
-    expect run_command("repo --rules owners --roster x") == failure(`"x": no such file or folder`)
+    expect check_repo() == refusal("roster:3: a line has to begin with active, departed or team")
+    expect run_command("repo --rules owners --roster x") == refusal(`"x": no such file or folder`)
   })
 }
 
@@ -331,7 +345,7 @@ test "rules or a roster that aren't UTF-8 give no report" with scenarios {
   with_repo(["a"], "* @all", () => {
     name = each("owners", "roster")
     write_file(if name == "owners" { "owners" } else { "roster" }, concat(["# caf", [0xe9]]))
-    outcome = run_command("repo {inputs}")
+    outcome = check_repo()
     expect outcome.exit_code == 2 and outcome.stdout == "" and outcome.stderr.contains(name)
   })
 }
@@ -339,11 +353,11 @@ test "rules or a roster that aren't UTF-8 give no report" with scenarios {
 test "a CR by itself can't hide a rule, a departure or a file" with scenarios {
   with_repo(["a", "b"], "* @all\n# Old code\r/b @bo\r", () => {
     advice = "a line has to end with LF or CR LF, and not with CR alone"
-    expect run_command("repo {inputs}") == failure("owners:2: {advice}")
+    expect check_repo() == refusal("owners:2: {advice}")
     write_file("owners", "* @all\n/b @bo")
-    expect run_command("--files-from - {inputs}", input: "a\rb\r") == failure("-:1: {advice}")
+    expect run_command("--files-from - {inputs}", input: "a\rb\r") == refusal("-:1: {advice}")
     write_file("roster", "active @bo # for now\rdeparted @bo\r")
-    expect run_command("repo {inputs}") == failure("roster:1: {advice}")
+    expect check_repo() == refusal("roster:1: {advice}")
   })
 }
 
@@ -352,31 +366,29 @@ const gitlab_advice =
 
 test "a file with a GitLab section gives no report" with scenarios {
   with_repo(["a.rb", "auth/login.rb"], "[Security]\n/auth/ @bo\n[Backend]\n*.rb @ana @cy\n", () => {
-    expect run_command("repo {inputs}") == failure("owners:1: {gitlab_advice}")
+    expect check_repo() == refusal("owners:1: {gitlab_advice}")
     write_file("owners", "* @ana @cy\n\n^[CI/CD][2] @ana # optional\n")
-    expect run_command("repo {inputs} --each-file") == failure("owners:3: {gitlab_advice}")
+    expect check_repo("--each-file") == refusal("owners:3: {gitlab_advice}")
     write_file("owners", "[Team #1]\n/auth/ @bo\n[Team #2]\n*.rb @ana @cy\n")
-    expect run_command("repo {inputs}") == failure("owners:1: {gitlab_advice}")
+    expect check_repo() == refusal("owners:1: {gitlab_advice}")
   })
 }
 
 test "other brackets are literal" with scenarios {
   paths = ["[id]", "a/[id].tsx", "b/[id]/page.tsx", "c/[slug]"]
   with_repo(paths, "/[id] @ana\n[id].tsx @cy\n[id]/ @ana @cy\n\\[slug] @bo\n", () => {
-    stdout = """
+    expect check_repo("--each-file") == failing("""
       /[id]             line 1  @ana
       /a/[id].tsx       line 2  @cy
       /b/[id]/page.tsx  line 3  @ana @cy
       /c/[slug]         line 4  nobody
-      """
-    expect run_command("repo {inputs} --each-file")
-      == CommandResult { exit_code: 1, stdout: "{stdout}\n" }
+      """)
   })
 }
 
 test "two stars and a slash at the end cover only what's in subfolders" with scenarios {
   with_repo(["docs/a.md", "docs/x/b.md", "docs/x/y/c.md"], "/docs/**/ @ana @cy\n", () => {
-    stdout = """
+    expect check_repo() == failing("""
       Unowned: 1 of 3 files
         /docs/a.md  1 file  no rule matches
 
@@ -387,24 +399,21 @@ test "two stars and a slash at the end cover only what's in subfolders" with sce
       Rules that never win: none
 
       Names not in the roster: none
-      """
-    expect run_command("repo {inputs}") == CommandResult { exit_code: 1, stdout: "{stdout}\n" }
+      """)
   })
 }
 
 test "two stars may stand for no folders, unless they and a slash end the pattern" with scenarios {
   paths = ["top", "docs/a.md", "docs/x/b.md", "lib/c", "src/b", "src/x/b"]
   with_repo(paths, "**/ @ana\ndocs/**/ @cy\nlib/** @ana @cy\nsrc/**/b @cy\n", () => {
-    stdout = """
+    expect check_repo("--each-file") == failing("""
       /docs/a.md    line 1   @ana
       /docs/x/b.md  line 2   @cy
       /lib/c        line 3   @ana @cy
       /src/b        line 4   @cy
       /src/x/b      line 4   @cy
       /top          no rule  nobody
-      """
-    expect run_command("repo {inputs} --each-file")
-      == CommandResult { exit_code: 1, stdout: "{stdout}\n" }
+      """)
   })
 }
 
@@ -419,7 +428,7 @@ test "a long path pushes only its own row of the report to the right" with scena
   ]
   rules_text = "*.c @ana @cy\n*.java @bo\n/{export}/formats/old/ @ana\n"
   with_repo(paths.map(path => path[..]), rules_text, () => {
-    stdout = """
+    expect check_repo() == failing("""
       Unowned: 3 of 5 files
         /NOTICE                                                        1 file  no rule matches
         /services/billing/src/main/java/com/acme/billing/export/formats/  2 files  no rule matches
@@ -433,20 +442,17 @@ test "a long path pushes only its own row of the report to the right" with scena
       Rules that never win: none
 
       Names not in the roster: none
-      """
-    expect run_command("repo {inputs}") == CommandResult { exit_code: 1, stdout: "{stdout}\n" }
+      """)
   })
 }
 
 test "a column of --each-file is at most 60 wide" with scenarios {
   with_repo(["a", "b".repeat(59), "c".repeat(60)], "* @ana\n", () => {
-    stdout = """
+    expect check_repo("--each-file") == passing("""
       /a                                                            line 1  @ana
       /bbbbbbbbbbbbbbbbbbbbbbbbbbbbbbbbbbbbbbbbbbbbbbbbbbbbbbbbbbb  line 1  @ana
       /cccccccccccccccccccccccccccccccccccccccccccccccccccccccccccc  line 1  @ana
-      """
-    expect run_command("repo {inputs} --each-file")
-      == CommandResult { exit_code: 0, stdout: "{stdout}\n" }
+      """)
   })
 }
 
@@ -456,7 +462,7 @@ test "rules for kinds of file cover folders too, and take their turn among the o
     ".js", "a.js", "a.min.js", "ajs", "chart.js/LICENSE", "src/b.js", "src/c.JS", "src/d.css",
   ]
   with_repo(paths, "*.css @bo\n*.min.js @bo\n**/*.js @ana @cy\n/src/ @cy\n*.go @ana\n", () => {
-    stdout = """
+    expect check_repo() == failing("""
       Unowned: 1 of 8 files
         /ajs  1 file  no rule matches
 
@@ -471,63 +477,53 @@ test "rules for kinds of file cover folders too, and take their turn among the o
         line 2  *.min.js  overridden by line 3
 
       Names not in the roster: none
-      """
-    expect run_command("repo {inputs}") == CommandResult { exit_code: 1, stdout: "{stdout}\n" }
+      """)
   })
-}
-
-// Runs `scene` on a machine that has the rules, a roster, and an accept file that's named
-// "accepted".
-fn with_accept_file(rules_text: Str, accept_text: Str, scene: fn()) {
-  with_repo([], rules_text, () => {
-    write_file("roster", "active @ana @cy\ndeparted @bo @dee\nteam @acme/old @bo\n")
-    write_file("accepted", accept_text)
-    scene()
-  })
-}
-
-fn check_list(list: [u8], options: Str) -> CommandResult {
-  write_file("list", list)
-  run_command("--files-from list {inputs} {options}")
 }
 
 test "a check passes if all of its gaps are accepted" with scenarios {
   rules_text = "/src/ @ana\n/legacy/ @acme/old\n/vendor/\n"
-  with_accept_file(
-    rules_text,
-    "# Known gaps\n/vendor/\n/legacy/ @Acme/Old @ghost # until the rewrite\nNOTICE\n",
-    () => {
-      list = "NOTICE\nlegacy/a.py\nlegacy/ftp/b.py\nsrc/main.c\nvendor/z/z.c\n"
-      stdout = """
-        Unowned and not accepted: none
+  with_rules(rules_text, () => {
+    write_file(
+      "accepted",
+      "# Known gaps\n/vendor/\n/legacy/ @Acme/Old @ghost # until the rewrite\nNOTICE\n",
+    )
+    list = "NOTICE\nlegacy/a.py\nlegacy/ftp/b.py\nsrc/main.c\nvendor/z/z.c\n"
+    expect check_list(list, "--accept accepted") == passing("""
+      Unowned and not accepted: none
 
-        Depends on one person: 1 of 5 files
-          /src/  1 file  @ana
+      Depends on one person: 1 of 5 files
+        /src/  1 file  @ana
 
-        Rules that match nothing: none
+      Rules that match nothing: none
 
-        Rules that never win: none
+      Rules that never win: none
 
-        Names not in the roster: none
+      Names not in the roster: none
 
-        Unowned but accepted: 4 of 5 files
-          /NOTICE    1 file  no rule matches
-          /legacy/  2 files  line 2: @acme/old (no active members)
-          /vendor/   1 file  line 3 names no owners
+      Unowned but accepted: 4 of 5 files
+        /NOTICE    1 file  no rule matches
+        /legacy/  2 files  line 2: @acme/old (no active members)
+        /vendor/   1 file  line 3 names no owners
 
-        Accept lines not needed: none
-        """
-      expect check_list(list, "--accept accepted")
-        == CommandResult { exit_code: 0, stdout: "{stdout}\n" }
-    },
-  )
+      Accept lines not needed: none
+      """)
+  })
 }
 
 test "a gap with files of both kinds is in both sections" with scenarios {
   rules_text = "/src/ @ana @cy\n/vendor/patches/ @bo\n/vendor/z/\n"
-  with_accept_file(rules_text, "/vendor/\n/src/\n/gone/ @bo\n", () => {
-    list = "src/main.c\nvendor/a.c\nvendor/b.c\nvendor/patches/1.diff\nvendor/patches/2.diff\nvendor/z/z.c\n"
-    stdout = """
+  with_rules(rules_text, () => {
+    write_file("accepted", "/vendor/\n/src/\n/gone/ @bo\n")
+    list = """
+      src/main.c
+      vendor/a.c
+      vendor/b.c
+      vendor/patches/1.diff
+      vendor/patches/2.diff
+      vendor/z/z.c
+      """
+    expect check_list(list, "--accept accepted") == failing("""
       Unowned and not accepted: 2 of 6 files
         /vendor/  2 of 5 files  line 2: @bo (departed)
 
@@ -546,38 +542,35 @@ test "a gap with files of both kinds is in both sections" with scenarios {
       Accept lines not needed: 2
         line 2  /src/
         line 3  /gone/
-      """
-    expect check_list(list, "--accept accepted")
-      == CommandResult { exit_code: 1, stdout: "{stdout}\n" }
+      """)
   })
 }
 
 test "--each-file names the line that accepts a file" with scenarios {
   rules_text = "/a/ @bo @dee\n/b/ @acme/old\n/c/ @bo\n/d/ @dee\n/e/ @ana\n"
-  with_accept_file(
-    rules_text,
-    "/a/ @bo\n/a/ @dee\n/b/ @bo\n/c/ @acme/old\n/d/ @dee @bo\n/d/\n/e/ @ana\n/f/\nx\n",
-    () => {
-      list = "a/x\nb/x\nc/x\nd/x\ne/x\nf/x\n"
-      stdout = """
-        /a/x  line 1   nobody
-        /b/x  line 2   nobody
-        /c/x  line 3   nobody
-        /d/x  line 4   nobody (accepted by line 5)
-        /e/x  line 5   @ana
-        /f/x  no rule  nobody (accepted by line 9)
-        """
-      expect check_list(list, "--accept accepted --each-file")
-        == CommandResult { exit_code: 1, stdout: "{stdout}\n" }
-    },
-  )
+  with_rules(rules_text, () => {
+    write_file(
+      "accepted",
+      "/a/ @bo\n/a/ @dee\n/b/ @bo\n/c/ @acme/old\n/d/ @dee @bo\n/d/\n/e/ @ana\n/f/\nx\n",
+    )
+    list = "a/x\nb/x\nc/x\nd/x\ne/x\nf/x\n"
+    expect check_list(list, "--accept accepted --each-file") == failing("""
+      /a/x  line 1   nobody
+      /b/x  line 2   nobody
+      /c/x  line 3   nobody
+      /d/x  line 4   nobody (accepted by line 5)
+      /e/x  line 5   @ana
+      /f/x  no rule  nobody (accepted by line 9)
+      """)
+  })
 }
 
 test "a line isn't needed if later ones accept all of its files" with scenarios {
   rules_text = "*.pb.go @dee\n/main.go @ana @cy\n*.pb.go @bo\n"
-  with_accept_file(rules_text, "/gen/a.pb.go @bo\n*.pb.go @bo\n/gen/ @dee\n", () => {
+  with_rules(rules_text, () => {
+    write_file("accepted", "/gen/a.pb.go @bo\n*.pb.go @bo\n/gen/ @dee\n")
     list = "gen/a.pb.go\ngen/b.pb.go\nmain.go\n"
-    stdout = """
+    expect check_list(list, "--accept accepted") == passing("""
       Unowned and not accepted: none
 
       Depends on one person: none
@@ -595,9 +588,7 @@ test "a line isn't needed if later ones accept all of its files" with scenarios 
       Accept lines not needed: 2
         line 1  /gen/a.pb.go
         line 3  /gen/
-      """
-    expect check_list(list, "--accept accepted")
-      == CommandResult { exit_code: 0, stdout: "{stdout}\n" }
+      """)
   })
 }
 
@@ -609,19 +600,21 @@ test "an accept file is refused for the same mistakes as the rules, by its own n
     ("[Team #1]", gitlab_advice),
   )
 
-  with_accept_file("* @ana @cy\n", "/vendor/\n\n{mistake}\n", () => {
-    expect check_list("a.c\n", "--accept accepted") == failure("accepted:3: {message}")
+  with_rules("* @ana @cy\n", () => {
+    write_file("accepted", "/vendor/\n\n{mistake}\n")
+    expect check_list("a.c\n", "--accept accepted") == refusal("accepted:3: {message}")
   })
 }
 
 test "an accept file may be empty, but not missing, and the tree may not" with scenarios {
-  with_accept_file("", "", () => {
+  with_rules("", () => {
+    write_file("accepted", "")
     outcome = check_list("a.c\n", "--accept accepted")
     expect outcome.exit_code == 1
     expect outcome.stdout.starts_with("Unowned and not accepted: 1 of 1 file\n")
     expect outcome.stdout.ends_with("Unowned but accepted: none\n\nAccept lines not needed: none\n")
-    expect check_list("a.c\n", "--accept x") == failure(`"x": no such file or folder`)
-    expect check_list("", "--accept accepted") == failure("there are no files to check")
+    expect check_list("a.c\n", "--accept x") == refusal(`"x": no such file or folder`)
+    expect check_list("", "--accept accepted") == refusal("there are no files to check")
   })
 }
 
@@ -633,7 +626,8 @@ test "with --accept, the command's output and exit code match a model" (
 ) with scenarios {
   files = File.all.filter(file => file == :deep_c or not left_out.has(file))
   list = report_model.list_text(files)
-  with_accept_file(world.rules_text(layout), layout.rules_text(accept), () => {
+  with_rules(world.rules_text(layout), () => {
+    write_file("accepted", layout.rules_text(accept))
     write_file("roster", world.roster_text(layout))
     report_run = check_list(list, "--accept accepted")
     expect without_padding(report_run.stdout) == world.expected_report(files, accept)
@@ -654,58 +648,79 @@ test "with --accept, the command's output and exit code match a model" (
 
 test "a draft has each gap's path, escaped, and the owners that its rules name" with scenarios {
   rules_text = "/src/ @ana\n/legacy/*.py @Dee @bo\n/legacy/ftp/ @bo @acme/old\n"
-  with_accept_file(rules_text, "", () => {
-    list = "NOTICE\na*?\\b\nlegacy/a.py\nlegacy/ftp/b.py\nlegacy/readme\nmy notes/x\nsrc/main.c\ntab\there\n"
-    stdout = """
+  with_rules(rules_text, () => {
+    list = """
+      NOTICE
+      a*?\\b
+      legacy/a.py
+      legacy/ftp/b.py
+      legacy/readme
+      my notes/x
+      src/main.c
+      tab\there
+      """
+    expect check_list(list, "--draft-accept") == failing("""
       /NOTICE
       /a\\*\\?\\\\b
       /legacy/ @acme/old @bo @dee
       /my\\ notes/
       /tab?here
-      """
-    expect check_list(list, "--draft-accept")
-      == CommandResult { exit_code: 1, stdout: "{stdout}\n" }
+      """)
   })
 }
 
 test "a draft leaves out the files that are accepted, and their owners" with scenarios {
   rules_text = "/src/ @ana @cy\n/vendor/ @dee\n/vendor/patches/ @bo\n/old/ @dee\n"
-  with_accept_file(rules_text, "/vendor/ @dee\n/old/ @dee\n", () => {
-    list = "src/main.c\nvendor/a.c\nvendor/b.c\nvendor/patches/1.diff\nvendor/patches/2.diff\nvendor/z/z.c\ndocs/a.md\nold/a.c\n"
-    stdout = """
+  with_rules(rules_text, () => {
+    write_file("accepted", "/vendor/ @dee\n/old/ @dee\n")
+    list = """
+      src/main.c
+      vendor/a.c
+      vendor/b.c
+      vendor/patches/1.diff
+      vendor/patches/2.diff
+      vendor/z/z.c
+      docs/a.md
+      old/a.c
+      """
+    expect check_list(list, "--accept accepted --draft-accept") == failing("""
       /docs/
       /vendor/ @bo
-      """
-    expect check_list(list, "--accept accepted --draft-accept")
-      == CommandResult { exit_code: 1, stdout: "{stdout}\n" }
+      """)
   })
 }
 
 test "a draft is refused together with --each-file" with scenarios {
-  with_accept_file("* @bo\n", "", () => {
+  with_rules("* @bo\n", () => {
     expect check_list("a.c\n", "--draft-accept --each-file")
-      == failure("--each-file and --draft-accept can't be used together (see --help)")
+      == refusal("--each-file and --draft-accept can't be used together (see --help)")
   })
 }
 
 test "a tree that's all one gap is drafted as /, and then has nothing more to draft"
     with scenarios {
-  with_accept_file("a @Bo\n", "/ @bo\n", () => {
-    expect check_list("a\nb/c\n", "--draft-accept")
-      == CommandResult { exit_code: 1, stdout: "/ @bo\n" }
+  with_rules("a @Bo\n", () => {
+    write_file("accepted", "/ @bo\n")
+    expect check_list("a\nb/c\n", "--draft-accept") == failing("/ @bo")
     expect check_list("a\nb/c\n", "--draft-accept --accept accepted")
       == CommandResult { exit_code: 0 }
   })
 }
 
-fn check_folder(list: [u8], path: Str, options: Str = "") -> CommandResult {
-  check_list(list, "--only '{path}' {options}")
-}
-
 test "--only reports on one folder, and not on those with names like it" with scenarios {
-  with_accept_file("* @ana @cy\n*.sql @bo\n/web/old/ @acme/old\n*.css @cy\n", "", () => {
-    list = "README\nweb/app.js\nweb/db/a.sql\nweb/db/b.sql\nweb/old/x.js\nweb/theme.css\nweb2/c.sql\nsrc/web/d.sql\nWeb/e.sql\n"
-    stdout = """
+  with_rules("* @ana @cy\n*.sql @bo\n/web/old/ @acme/old\n*.css @cy\n", () => {
+    list = """
+      README
+      web/app.js
+      web/db/a.sql
+      web/db/b.sql
+      web/old/x.js
+      web/theme.css
+      web2/c.sql
+      src/web/d.sql
+      Web/e.sql
+      """
+    expect check_list(list, "--only web") == failing("""
       Unowned: 3 of 5 files
         /web/db/   2 files  line 2: @bo (departed)
         /web/old/   1 file  line 3: @acme/old (no active members)
@@ -718,15 +733,14 @@ test "--only reports on one folder, and not on those with names like it" with sc
       Rules that never win: none
 
       Names not in the roster: none
-      """
-    expect check_folder(list, "web") == CommandResult { exit_code: 1, stdout: "{stdout}\n" }
+      """)
   })
 }
 
 test "a folder passes whatever gaps there are outside it" with scenarios {
-  with_accept_file("*.js @ana @cy\n", "", () => {
+  with_rules("*.js @ana @cy\n", () => {
     list = "NOTICE\napi/main.go\nweb/app/a.js\nweb/app/ui/b.js\nweb/index.html\n"
-    stdout = """
+    expect check_list(list, "--only /web/app/") == passing("""
       Unowned: none
 
       Depends on one person: none
@@ -736,15 +750,14 @@ test "a folder passes whatever gaps there are outside it" with scenarios {
       Rules that never win: none
 
       Names not in the roster: none
-      """
-    expect check_folder(list, "/web/app/") == CommandResult { exit_code: 0, stdout: "{stdout}\n" }
+      """)
   })
 }
 
 test "no gap is shown higher than the folder" with scenarios {
-  with_accept_file("/legacy/ @bo\n", "", () => {
+  with_rules("/legacy/ @bo\n", () => {
     list = "legacy/ftp/client.py\nlegacy/ftp/deep/x.py\nlegacy/sync.py\n"
-    stdout = """
+    expect check_list(list, "--only ./legacy/ftp") == failing("""
       Unowned: 2 of 2 files
         /legacy/ftp/  2 files  line 1: @bo (departed)
 
@@ -755,16 +768,14 @@ test "no gap is shown higher than the folder" with scenarios {
       Rules that never win: none
 
       Names not in the roster: none
-      """
-    expect check_folder(list, "./legacy/ftp")
-      == CommandResult { exit_code: 1, stdout: "{stdout}\n" }
+      """)
   })
 }
 
 test "no area that depends on one person is shown higher than the folder" with scenarios {
-  with_accept_file("* @ana\n", "", () => {
+  with_rules("* @ana\n", () => {
     list = "lib/a/x.c\nlib/a/y.c\nlib/b/z.c\ntop.c\n"
-    stdout = """
+    expect check_list(list, "--only lib/a") == passing("""
       Unowned: none
 
       Depends on one person: 2 of 2 files
@@ -775,40 +786,43 @@ test "no area that depends on one person is shown higher than the folder" with s
       Rules that never win: none
 
       Names not in the roster: none
-      """
-    expect check_folder(list, "lib/a") == CommandResult { exit_code: 0, stdout: "{stdout}\n" }
+      """)
   })
 }
 
 test "--each-file lists only the folder's files" with scenarios {
-  with_accept_file("* @ana @cy\ngen/\n*.sql @dee\n", "gen/\n", () => {
-    list = "docs/guide.md\nweb/app.js\nweb/gen/a.js\nweb/gen/b.js\nweb/new.sql\napi/q.sql\napi/gen/c.js\n"
-    stdout = """
+  with_rules("* @ana @cy\ngen/\n*.sql @dee\n", () => {
+    write_file("accepted", "gen/\n")
+    list = """
+      docs/guide.md
+      web/app.js
+      web/gen/a.js
+      web/gen/b.js
+      web/new.sql
+      api/q.sql
+      api/gen/c.js
+      """
+    expect check_list(list, "--only web --each-file --accept accepted") == failing("""
       /web/app.js    line 1  @ana @cy
       /web/gen/a.js  line 2  nobody (accepted by line 1)
       /web/gen/b.js  line 2  nobody (accepted by line 1)
       /web/new.sql   line 3  nobody
-      """
-    expect check_folder(list, "web", "--each-file --accept accepted")
-      == CommandResult { exit_code: 1, stdout: "{stdout}\n" }
+      """)
   })
 }
 
 test "a folder's path isn't a pattern, and a draft escapes it" with scenarios {
-  with_accept_file("*.c @bo\n*.h @dee\n", "", () => {
+  with_rules("*.c @bo\n*.h @dee\n", () => {
     list = "my lib*/v1/a.c\nmy lib*/v1/b.h\nmy library/c.c\ntop.c\n"
-    stdout = """
-      /my\\ lib\\*/ @bo @dee
-      """
-    expect check_folder(list, "my lib*", "--draft-accept")
-      == CommandResult { exit_code: 1, stdout: "{stdout}\n" }
+    expect check_list(list, "--only 'my lib*' --draft-accept") == failing(`/my\ lib\*/ @bo @dee`)
   })
 }
 
 test "only the folder's files are counted as accepted or not" with scenarios {
-  with_accept_file("*.js @ana @cy\ngen/ @bo\n", "gen/ @bo\n", () => {
+  with_rules("*.js @ana @cy\ngen/ @bo\n", () => {
+    write_file("accepted", "gen/ @bo\n")
     list = "api/q.sql\nweb/app.js\nweb/gen/a.js\nweb/gen/b.js\napi/gen/c.js\napi/r.txt\n"
-    stdout = """
+    expect check_list(list, "--only web/ --accept accepted") == passing("""
       Unowned and not accepted: none
 
       Depends on one person: none
@@ -823,54 +837,52 @@ test "only the folder's files are counted as accepted or not" with scenarios {
         /web/gen/  2 files  line 2: @bo (departed)
 
       Accept lines not needed: none
-      """
-    expect check_folder(list, "web/", "--accept accepted")
-      == CommandResult { exit_code: 0, stdout: "{stdout}\n" }
+      """)
   })
 }
 
 test "a path with no file inside it gives no report, and is named" with scenarios {
-  with_accept_file("* @ana\n", "", () => {
+  with_rules("* @ana\n", () => {
     path =
       each("web/app.js", "web/app.js/", "wbe", "Web", "we", "w*", "we?", `\web`, "web/..", "empty")
-    options = each("", "--each-file", "--draft-accept")
-    expect check_folder("web/app.js\nweb/app.json/x\nempty/\n", path, options)
-      == failure("there are no files to check in the folder {path}")
-    expect check_folder("", path, options)
-      == failure("there are no files to check in the folder {path}")
+    options = "--only '{path}' {each("", "--each-file", "--draft-accept")}"
+    expect check_list("web/app.js\nweb/app.json/x\nempty/\n", options)
+      == refusal("there are no files to check in the folder {path}")
+    expect check_list("", options) == refusal("there are no files to check in the folder {path}")
   })
 }
 
 test "--only is refused if it's empty or given twice" with scenarios {
-  with_accept_file("* @ana\n", "", () => {
-    expect check_folder("web/a\n", "")
-      == failure("--only can't be empty (write . for the whole tree) (see --help)")
-    expect check_folder("web/a\n", "web", "--only web")
-      == failure("--only was given twice (see --help)")
+  with_rules("* @ana\n", () => {
+    expect check_list("web/a\n", "--only ''")
+      == refusal("--only can't be empty (write . for the whole tree) (see --help)")
+    expect check_list("web/a\n", "--only web --only web")
+      == refusal("--only was given twice (see --help)")
   })
 }
 
 test "a folder may be spelled in several ways" with scenarios {
-  with_accept_file("", "", () => {
+  with_rules("", () => {
     path = each("web/app", "/web/app/", "./web/app", "web//app/.")
-    expect check_folder("web/app/a\nweb/b\n", path, "--draft-accept")
-      == CommandResult { exit_code: 1, stdout: "/web/app/\n" }
+    expect check_list("web/app/a\nweb/b\n", "--only {path} --draft-accept") == failing("/web/app/")
   })
 }
 
 test "/ and . give the same answer as no --only" with scenarios {
-  with_accept_file("/web/ @ana\n/gone/ @cy\n", "/a\n/gone/\n", () => {
+  with_rules("/web/ @ana\n/gone/ @cy\n", () => {
+    write_file("accepted", "/a\n/gone/\n")
     list = "a\nb\nweb/c\n"
     options = "--accept accepted {each("", "--each-file", "--draft-accept")}"
-    expect check_folder(list, each("/", ".", "./"), options) == check_list(list, options)
+    expect check_list(list, "--only {each("/", ".", "./")} {options}") == check_list(list, options)
   })
 }
 
 test "a rule or an accept line that only another folder needs isn't offered for deletion"
     with scenarios {
   rules_text = "* @ana @cy\n/web/ @ana @cy\n/api/ @ana\n/api/ @bo @zed\n/gone/ @cy\n"
-  with_accept_file(rules_text, "/api/ @bo @zed\n/gone/\n", () => {
-    stdout = """
+  with_rules(rules_text, () => {
+    write_file("accepted", "/api/ @bo @zed\n/gone/\n")
+    expect check_list("README\napi/a\nweb/b\n", "--only web --accept accepted") == passing("""
       Unowned and not accepted: none
 
       Depends on one person: none
@@ -888,9 +900,7 @@ test "a rule or an accept line that only another folder needs isn't offered for 
 
       Accept lines not needed: 1
         line 2  /gone/
-      """
-    expect check_folder("README\napi/a\nweb/b\n", "web", "--accept accepted")
-      == CommandResult { exit_code: 0, stdout: "{stdout}\n" }
+      """)
   })
 }
 
@@ -908,7 +918,7 @@ test "with --only, the command's output and exit code match a model" (
     command = "repo {inputs} --accept accepted --only {top.path}"
     report_run = run_command(command)
     if checked.is_empty() {
-      expect report_run == failure("there are no files to check in the folder {top.path}")
+      expect report_run == refusal("there are no files to check in the folder {top.path}")
       return
     }
 
@@ -931,38 +941,38 @@ test "with --only, the command's output and exit code match a model" (
 const mark_advice = "there's a byte-order mark (U+FEFF) where a pattern or a path should begin"
 
 test "a byte-order mark can't hide a rule, a heading or a listed file" with scenarios {
-  with_accept_file("* @ana @cy\n\u{feff}{each("/pay/ @bo", "[Docs]")}\n", "", () => {
-    expect check_list("README\npay/a\n", "") == failure("owners:2: {mark_advice}")
+  with_rules("* @ana @cy\n\u{feff}{each("/pay/ @bo", "[Docs]")}\n", () => {
+    expect check_list("README\npay/a\n") == refusal("owners:2: {mark_advice}")
 
     write_file("owners", "* @ana @cy\n/pay/ @bo\n")
     command = "--files-from - {inputs}"
-    expect run_command(command, input: "README\n\u{feff}pay/a\n") == failure("-:2: {mark_advice}")
-    expect run_command(command, input: "\u{feff}pay/a\0README\0") == failure("-:1: {mark_advice}")
+    expect run_command(command, input: "README\n\u{feff}pay/a\n") == refusal("-:2: {mark_advice}")
+    expect run_command(command, input: "\u{feff}pay/a\0README\0") == refusal("-:1: {mark_advice}")
 
     write_file("accepted", "\u{feff}\u{feff}/pay/ @bo\n")
-    expect check_list("pay/a\n", "--accept accepted") == failure("accepted:1: {mark_advice}")
+    expect check_list("pay/a\n", "--accept accepted") == refusal("accepted:1: {mark_advice}")
   })
 }
 
 test "one byte-order mark at the start is passed over, and one inside a path is ordinary"
     with scenarios {
   lines = "/pay/ @bo\n/\u{feff}x @dee\n"
-  with_accept_file("\u{feff}* @ana @cy\n{lines}", "\u{feff}{lines}", () => {
+  with_rules("\u{feff}* @ana @cy\n{lines}", () => {
+    write_file("accepted", "\u{feff}{lines}")
     list: Str = each("\u{feff}pay/a\nREADME\n./\u{feff}x\n", "pay/a\0README\0\u{feff}x\0")
-    expect check_list(list, "--draft-accept")
-      == CommandResult { exit_code: 1, stdout: "/pay/ @bo\n/\u{feff}x @dee\n" }
+    expect check_list(list, "--draft-accept") == failing("/pay/ @bo\n/\u{feff}x @dee")
     expect check_list(list, "--accept accepted --draft-accept") == CommandResult { exit_code: 0 }
   })
 }
 
 test "a rule covers a name with a private-use character, and not one with an invalid byte"
     with scenarios {
-  with_accept_file("* @ana @cy\n/x\u{10fe80}/ @bo\n", "", () => {
-    expect check_list("x\u{10fe80}/a\n", "").exit_code == 1
-    expect check_list(concat(["x", [0x80], "/a\n"]), "").exit_code == 0
+  with_rules("* @ana @cy\n/x\u{10fe80}/ @bo\n", () => {
+    expect check_list("x\u{10fe80}/a\n").exit_code == 1
+    expect check_list(concat(["x", [0x80], "/a\n"])).exit_code == 0
 
     write_file("owners", "* @bo\n/x\u{10fe80}/ @ana @cy\n*.\u{10feff} @ana @cy\n")
-    stdout = """
+    expect check_list("README\nx\u{10fe80}/a\nx/b\ny.\u{10feff}\n") == failing("""
       Unowned: 2 of 4 files
         /README  1 file  line 1: @bo (departed)
         /x/      1 file  line 1: @bo (departed)
@@ -974,17 +984,15 @@ test "a rule covers a name with a private-use character, and not one with an inv
       Rules that never win: none
 
       Names not in the roster: none
-      """
-    expect check_list("README\nx\u{10fe80}/a\nx/b\ny.\u{10feff}\n", "")
-      == CommandResult { exit_code: 1, stdout: "{stdout}\n" }
+      """)
   })
 }
 
 test "a draft begins with a line break if the accept file's last line has none" with scenarios {
-  with_accept_file("* @ana @cy\n/old/ @bo\n/new/\n", "/old/ @bo", () => {
+  with_rules("* @ana @cy\n/old/ @bo\n/new/\n", () => {
+    write_file("accepted", "/old/ @bo")
     options = "--accept accepted --draft-accept"
-    expect check_list("README\nold/a\nnew/k\n", options)
-      == CommandResult { exit_code: 1, stdout: "\n/new/\n" }
+    expect check_list("README\nold/a\nnew/k\n", options) == failing("\n/new/")
 
     write_file("accepted", "/old/ @bo # known")
     expect check_list("README\nold/a\n", options) == CommandResult { exit_code: 0 }
@@ -994,7 +1002,8 @@ test "a draft begins with a line break if the accept file's last line has none" 
 test "adding the draft makes the check pass, wherever the accept file was cut off" with scenarios {
   whole = "\u{feff}# Known\n/old/ @bo \t# why\\\r\n\n \n/my\\ notes/\n"
   accepted = whole.first_bytes(each(0..=whole.size))
-  with_accept_file("* @ana @cy\n/old/ @bo\n/new/\n", accepted, () => {
+  with_rules("* @ana @cy\n/old/ @bo\n/new/\n", () => {
+    write_file("accepted", accepted)
     list = "README\nold/a\nnew/k\n"
     drafted = check_list(list, "--accept accepted --draft-accept")
 
@@ -1021,9 +1030,16 @@ test "rules for folders with spaces or with shared names take their turn among t
     /a0/b1/ @dee
     /b1/a0/ @dee
     """
-  with_accept_file(rules_text, "", () => {
-    list = "projects/Project 1/src/a.c\nprojects/Project 10/src/b.c\nprojects/Project 2/c.c\nprojects/Project_3/d.c\na0/b1/e.c\na0/a0/b1/f.c\n"
-    stdout = """
+  with_rules(rules_text, () => {
+    list = """
+      projects/Project 1/src/a.c
+      projects/Project 10/src/b.c
+      projects/Project 2/c.c
+      projects/Project_3/d.c
+      a0/b1/e.c
+      a0/a0/b1/f.c
+      """
+    expect check_list(list) == failing("""
       Unowned: 2 of 6 files
         /a0/b1/               1 file  line 7: @dee (departed)
         /projects/Project 1/  1 file  line 3: @bo (departed)
@@ -1040,7 +1056,6 @@ test "rules for folders with spaces or with shared names take their turn among t
         line 4  /projects/Project\\ 2/      overridden by line 5
 
       Names not in the roster: none
-      """
-    expect check_list(list, "") == CommandResult { exit_code: 1, stdout: "{stdout}\n" }
+      """)
   })
 }
