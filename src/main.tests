@@ -3,7 +3,6 @@ import file_details
 import sim
 import system { FakeDisk }
 import server/scenarios { CommandResult, run_command, write_file }
-import ./report_model { File, Folder, Layout, ModelRule, World, without_padding }
 
 const sample_roster = """
   active @ana @cy
@@ -15,7 +14,7 @@ const sample_roster = """
   team @acme/old @bo
   """
 
-const inputs = "--rules owners --roster roster"
+pub const inputs = "--rules owners --roster roster"
 
 // Runs `scene` on a machine that has these rules in "owners", and the sample roster in "roster".
 fn with_rules(rules_text: Str, scene: fn()) {
@@ -27,7 +26,7 @@ fn with_rules(rules_text: Str, scene: fn()) {
 }
 
 // The same, with an empty file at each of these paths in the folder "repo".
-fn with_repo(paths: [Str], rules_text: Str, scene: fn()) {
+pub fn with_repo(paths: [Str], rules_text: Str, scene: fn()) {
   with_rules(rules_text, () => {
     for path in paths { write_file("repo/{path}", "") }
     scene()
@@ -52,7 +51,7 @@ fn section(title: Str) -> Text {
 fn passing(lines: Str) -> CommandResult { CommandResult { exit_code: 0, stdout: "{lines}\n" } }
 fn failing(lines: Str) -> CommandResult { CommandResult { exit_code: 1, stdout: "{lines}\n" } }
 
-fn refusal(message: Str) -> CommandResult {
+pub fn refusal(message: Str) -> CommandResult {
   CommandResult { exit_code: 2, stderr: "unowned: {message}\n" }
 }
 
@@ -316,28 +315,6 @@ test "a mistake in the rules or the roster is reported with its line" with scena
     write_file("roster", "\n\nleft @bo")
     expect check_repo() == refusal("roster:3: a line has to begin with active, departed or team")
     expect run_command("repo --rules owners --roster x") == refusal(`"x": no such file or folder`)
-  })
-}
-
-test "the command's output and exit code match a model" (
-  world: World,
-  layout: Layout,
-  first: File,
-  others: List<File>,
-) with scenarios {
-  files = File.all.filter(file => file == first or others.has(file))
-  with_repo(files.map(file => file.path[1..]), world.rules_text(layout), () => {
-    write_file("roster", world.roster_text(layout))
-    write_file("list", report_model.list_text(others + [first]))
-    for source in ["repo", "--files-from list"] {
-      report_run = run_command("{source} {inputs}")
-      expect without_padding(report_run.stdout) == world.expected_report(files)
-      expect report_run.exit_code == world.expected_exit_code(files)
-
-      listing_run = run_command("{source} {inputs} --each-file")
-      expect without_padding(listing_run.stdout) == world.expected_each_file(files)
-      expect listing_run.exit_code == world.expected_exit_code(files)
-    }
   })
 }
 
@@ -618,34 +595,6 @@ test "an accept file may be empty, but not missing, and the tree may not" with s
   })
 }
 
-test "with --accept, the command's output and exit code match a model" (
-  world: World,
-  accept: List<ModelRule>,
-  layout: Layout,
-  left_out: List<File>,
-) with scenarios {
-  files = File.all.filter(file => file == :deep_c or not left_out.has(file))
-  list = report_model.list_text(files)
-  with_rules(world.rules_text(layout), () => {
-    write_file("accepted", layout.rules_text(accept))
-    write_file("roster", world.roster_text(layout))
-    report_run = check_list(list, "--accept accepted")
-    expect without_padding(report_run.stdout) == world.expected_report(files, accept)
-    expect report_run.exit_code == world.expected_exit_code(files, accept)
-
-    listing_run = check_list(list, "--accept accepted --each-file")
-    expect without_padding(listing_run.stdout) == world.expected_each_file(files, accept)
-    expect listing_run.exit_code == world.expected_exit_code(files, accept)
-
-    drafted = world.expected_draft(files, accept, layout)
-    expect check_list(list, "--accept accepted --draft-accept")
-      == CommandResult { exit_code: world.expected_exit_code(files, accept), stdout: drafted }
-
-    write_file("accepted", layout.rules_text(accept) + drafted)
-    expect check_list(list, "--accept accepted").exit_code == 0
-  })
-}
-
 test "a draft has each gap's path, escaped, and the owners that its rules name" with scenarios {
   rules_text = "/src/ @ana\n/legacy/*.py @Dee @bo\n/legacy/ftp/ @bo @acme/old\n"
   with_rules(rules_text, () => {
@@ -901,40 +850,6 @@ test "a rule or an accept line that only another folder needs isn't offered for 
       Accept lines not needed: 1
         line 2  /gone/
       """)
-  })
-}
-
-test "with --only, the command's output and exit code match a model" (
-  world: World,
-  accept: List<ModelRule>,
-  top: Folder,
-  left_out: List<File>,
-) with scenarios {
-  files = File.all.filter(file => file == :top or not left_out.has(file))
-  checked = top.files_of(files)
-  with_repo(files.map(file => file.path[1..]), world.rules_text(Layout {}), () => {
-    write_file("roster", world.roster_text(Layout {}))
-    write_file("accepted", Layout {}.rules_text(accept))
-    command = "repo {inputs} --accept accepted --only {top.path}"
-    report_run = run_command(command)
-    if checked.is_empty() {
-      expect report_run == refusal("there are no files to check in the folder {top.path}")
-      return
-    }
-
-    exit_code = world.expected_exit_code(checked, accept)
-    expect without_padding(report_run.stdout) == world.expected_report(files, accept, top)
-    expect report_run.exit_code == exit_code
-
-    listing_run = run_command("{command} --each-file")
-    expect without_padding(listing_run.stdout) == world.expected_each_file(checked, accept)
-    expect listing_run.exit_code == exit_code
-
-    drafted = world.expected_draft(files, accept, Layout {}, top)
-    expect run_command("{command} --draft-accept") == CommandResult { exit_code, stdout: drafted }
-
-    write_file("accepted", Layout {}.rules_text(accept) + drafted)
-    expect run_command(command).exit_code == 0
   })
 }
 

@@ -262,7 +262,7 @@ pub fn World.expected_each_file(self, files: [File], accept: [ModelRule]? = none
 pub fn World.expected_draft(
   self,
   files: [File],
-  accept: [ModelRule],
+  accept: [ModelRule]?,
   layout: Layout,
   top: Folder = :whole,
 ) -> Text {
@@ -274,7 +274,8 @@ pub fn World.expected_draft(
     if not left.is_empty() { text.add("{path}{names.join("")}\n") }
   }
 
-  is_line_open = if accept.is_empty() { layout.has_mark } else { not layout.has_last_break }
+  is_line_open = accept is some(lines)
+    and if lines.is_empty() { layout.has_mark } else { not layout.has_last_break }
   if is_line_open and not text.is_empty() { "\n" + text } else { text }
 }
 
