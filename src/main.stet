@@ -1,4 +1,4 @@
-// The command itself: it reads the inputs, prints the report and chooses the exit code.
+// The command itself: its options, what it prints and its exit code.
 import cli
 import file_details
 import io
@@ -12,7 +12,7 @@ import ./rules { Rule }
 import ./syntax { Mistake }
 import ./tree { Names }
 
-part walk
+part reading, walk
 
 // Shows the files of a source tree that have no active reviewer.
 // Exits with 0 if every file has one or is accepted, with 1 if not, and with 2 if it can't tell.
@@ -49,123 +49,6 @@ type Failure { message: Text }
 
 const exit_unowned: u8 = 1
 const exit_failed: u8 = 2
-
-fn failure_in(source: Str, mistake: Mistake) -> Failure {
-  Failure { message: "{source}:{mistake.line}: {mistake.message}" }
-}
-
-fn parse_file<T: Owned>(file: cli.File, parse: fn(Str) -> T fails Mistake) -> T {
-  text = io.read_text(file.path())
-  parse(text) catch mistake { fail failure_in(file.text(), mistake) }
-}
-
-fn read_files(options: Options) -> List<Names> {
-  if options.folder is some(folder) { return files_in(walk_tree(folder.path())) }
-
-  list = options.files_from else panic("Options has either a folder or a list")
-  bytes = io.reader_or_stdin(list.path()).read_all()
-  tree.parse_list(bytes) catch mistake { fail failure_in(list.text(), mistake) }
-}
-
-spec fn has_files(folder: [Text], files: [Names]) -> Bool {
-  any file in files { tree.is_within(file, folder) }
-}
-
-fn read_inputs(options: Options) -> Inputs {
-  // The rules and the roster come from the files that were named for them, and nothing is changed
-  // after it's parsed.
-  claim if succeeds {
-    any io.read_text(path, _) returned text {
-      path == options.rules.path()
-        and rules.parse(text) returns parsed
-        and identical(result.rules, parsed)
-    }
-  }
-
-  claim if succeeds {
-    any io.read_text(path, _) returned text {
-      path == options.roster.path()
-        and roster.parse(text) returns parsed
-        and identical(result.roster, parsed)
-    }
-  }
-
-  // So do the accept lines, and there are none unless a file was named.
-  claim if succeeds {
-    if options.accept is some(file) {
-      any io.read_text(path, _) returned text {
-        path == file.path()
-          and rules.parse(text) returns parsed
-          and result.accept_lines is some(lines)
-          and identical(lines, parsed)
-          and result.accept_ends_mid_line == (text.size > 0 and text[text.size - 1] != '\n')
-      }
-    } else {
-      result.accept_lines is none and not result.accept_ends_mid_line
-    }
-  }
-
-  // The files come from a walk of the folder that was named, or from the whole list.
-  claim if succeeds and options.folder is some(folder) {
-    any walk_tree(top) returned walked {
-      top == folder.path() and any files_in(entries) returned files {
-        identical(entries, walked) and result.files == files
-      }
-    }
-  }
-
-  claim if succeeds and options.files_from is some(list) {
-    (any io.reader_or_stdin(path) returned _ { path == list.path() })
-      and any io.Reader.read_all returned whole {
-        any tree.parse_list(bytes) returned files { bytes == whole and result.files == files }
-      }
-  }
-
-  // What's checked is the folder that was asked for, or else the whole tree, and it has files.
-  claim if succeeds {
-    result.folder == options.checked_folder() and has_files(result.folder, result.files)
-  }
-
-  // Inputs that can be read and understood are never refused, unless there are no files to check.
-  claim if fails {
-    io.read_text failed _
-      or walk_tree failed _
-      or io.reader_or_stdin failed _
-      or io.Reader.read_all failed _
-      or (any io.read_text(path, _) returned text {
-        path == options.rules.path() and rules.parse(text) fails
-          or path == options.roster.path() and roster.parse(text) fails
-          or options.accept is some(file) and path == file.path() and rules.parse(text) fails
-      })
-      or tree.parse_list failed _
-      or (any tree.parse_list returned files { not has_files(options.checked_folder(), files) })
-      or any files_in returned files { not has_files(options.checked_folder(), files) }
-  }
-
-  parsed_rules = parse_file(options.rules, rules.parse)
-  parsed_roster = parse_file(options.roster, roster.parse)
-  (accept_lines, accept_ends_mid_line): (List<Rule>?, Bool) = match options.accept {
-    some(file) => parse_file(file, text => (some(rules.parse(text)), syntax.ends_mid_line(text)))
-    none => (none, false)
-  }
-
-  inputs = Inputs {
-    rules: parsed_rules,
-    roster: parsed_roster,
-    accept_lines,
-    accept_ends_mid_line,
-    files: read_files(options),
-    folder: options.checked_folder(),
-  }
-
-  // An empty tree or a misspelled folder would pass, and it's almost surely a mistake.
-  if not inputs.files.any(file => inputs.is_checked(file)) {
-    place = if options.only is some(path) { " in the folder {path}" } else { "" }
-    fail Failure { message: "there are no files to check{place}" }
-  }
-
-  inputs
-}
 
 // Whether some file that's checked has no active reviewer, and isn't accepted.
 spec fn has_gap(inputs: Inputs) -> Bool {
