@@ -1,7 +1,7 @@
 // These tests run the real main on a simulated machine.
 import server/scenarios { CommandResult, run_command, write_file }
 
-const sample_roster = """
+pub const sample_roster = """
   active @ana @cy
   departed @bo @dee
   team @web @ana @bo
@@ -14,7 +14,7 @@ const sample_roster = """
 pub const inputs = "--rules owners --roster roster"
 
 // Runs `scene` on a machine that has these rules in "owners", and the sample roster in "roster".
-fn with_rules(rules_text: Str, scene: fn()) {
+pub fn with_rules(rules_text: Str, scene: fn()) {
   scenarios.run(main, autostart: false, () => {
     write_file("owners", rules_text)
     write_file("roster", sample_roster)
@@ -30,89 +30,26 @@ pub fn with_repo(paths: [Str], rules_text: Str, scene: fn()) {
   })
 }
 
-fn check_repo(options: Str = "") -> CommandResult { run_command("repo {inputs} {options}") }
+pub fn check_repo(options: Str = "") -> CommandResult { run_command("repo {inputs} {options}") }
 
-fn check_list(list: [u8], options: Str = "") -> CommandResult {
+pub fn check_list(list: [u8], options: Str = "") -> CommandResult {
   write_file("list", list)
   run_command("--files-from list {inputs} {options}")
 }
 
 // The part of the report on "repo" that begins with `title`.
-fn section(title: Str) -> Text {
+pub fn section(title: Str) -> Text {
   report_text = check_repo().stdout
   copy (report_text.split_text("\n\n").first_where(part => part.starts_with(title))
     else "").trim_end()
 }
 
 // The three ways in which a run ends. `lines` is all that it prints, but for the last line break.
-fn passing(lines: Str) -> CommandResult { CommandResult { exit_code: 0, stdout: "{lines}\n" } }
-fn failing(lines: Str) -> CommandResult { CommandResult { exit_code: 1, stdout: "{lines}\n" } }
+pub fn passing(lines: Str) -> CommandResult { CommandResult { exit_code: 0, stdout: "{lines}\n" } }
+pub fn failing(lines: Str) -> CommandResult { CommandResult { exit_code: 1, stdout: "{lines}\n" } }
 
 pub fn refusal(message: Str) -> CommandResult {
   CommandResult { exit_code: 2, stderr: "unowned: {message}\n" }
-}
-
-test "each gap says why nobody answers for it" with scenarios {
-  paths = ["NOTICE", "old/a", "old/b/c", "old/d", "src/a", "src/gen/b"]
-  with_repo(paths, "/src/ @all\n/old/b/ @old @zed\n/old/a @bo\ngen/", () => {
-    expect section("Unowned") == """
-      Unowned: 5 of 6 files
-        /NOTICE     1 file  no rule matches
-        /old/      3 files  no rule matches
-                            line 2: @old (no active members), @zed (not in the roster)
-                            line 3: @bo (departed)
-        /src/gen/   1 file  line 4 names no owners
-      """
-  })
-}
-
-test "areas that depend on one person are listed by person, the busiest first" with scenarios {
-  paths = ["api/a", "docs/a", "docs/b", "src/a", "src/b"]
-  with_repo(paths, "* @all\n/docs/ @cy @bo\n/api/ @web @ana\n/src/b @cy", () => {
-    expect section("Depends") == """
-      Depends on one person: 4 of 5 files
-        /docs/  2 files  @cy
-        /src/b   1 file  @cy
-        /api/    1 file  @ana
-      """
-  })
-}
-
-test "a dead rule either matches nothing or is overridden, by one rule or several" with scenarios {
-  rules_text = "* @all\n/src/ @ana\n/gone/ @ana\n# A comment\n*.h @cy\n*.c @cy\n*.h\n*.go @cy"
-  with_repo(["README", "src/a.c", "src/a.h"], rules_text, () => {
-    expect section("Rules that match nothing") == """
-      Rules that match nothing: 2
-        line 3  /gone/
-        line 8  *.go
-      """
-    expect section("Rules that never win") == """
-      Rules that never win: 2
-        line 2  /src/  overridden by lines 6, 7
-        line 5  *.h    overridden by line 7
-      """
-  })
-}
-
-test "names that the roster doesn't list are shown with where they're used" with scenarios {
-  with_repo(["a"], "* @anna @anna @ana\n/gone @Anna @bo", () => {
-    write_file("roster", "{sample_roster}\nteam @web @anna @aaron")
-    expect section("Names") == """
-      Names not in the roster: 2
-        @aaron  team @web
-        @anna   line 1, line 2, team @web
-      """
-  })
-}
-
-test "--each-file shows who really answers for each file" with scenarios {
-  with_repo(["NOTICE", "old/a", "src/a"], "/old/ @old\n/src/ @cy @all", () => {
-    expect check_repo("--each-file") == failing("""
-      /NOTICE  no rule  nobody
-      /old/a   line 1   nobody
-      /src/a   line 2   @ana @cy
-      """)
-  })
 }
 
 test "the tree has to be given in just one way" with scenarios {
@@ -137,232 +74,6 @@ test "only an unowned file makes the exit code 1" with scenarios {
     expect section("Unowned") == "Unowned: none"
     write_file("owners", "* @ana\na @bo")
     expect check_repo().exit_code == 1
-  })
-}
-
-test "a file's name can't forge a line of the report" with scenarios {
-  with_repo(["a", "b\n\u{1b}c"], "a @all", () => {
-    expect section("Unowned")
-      == "Unowned: 1 of 2 files\n  /b\u{fffd}\u{fffd}c  1 file  no rule matches"
-    expect check_repo("--each-file").stdout.lines()[1] == "/b\u{fffd}\u{fffd}c  no rule  nobody"
-  })
-}
-
-test "other brackets are literal" with scenarios {
-  paths = ["[id]", "a/[id].tsx", "b/[id]/page.tsx", "c/[slug]"]
-  with_repo(paths, "/[id] @ana\n[id].tsx @cy\n[id]/ @ana @cy\n\\[slug] @bo\n", () => {
-    expect check_repo("--each-file") == failing("""
-      /[id]             line 1  @ana
-      /a/[id].tsx       line 2  @cy
-      /b/[id]/page.tsx  line 3  @ana @cy
-      /c/[slug]         line 4  nobody
-      """)
-  })
-}
-
-test "two stars and a slash at the end cover only what's in subfolders" with scenarios {
-  with_repo(["docs/a.md", "docs/x/b.md", "docs/x/y/c.md"], "/docs/**/ @ana @cy\n", () => {
-    expect check_repo() == failing("""
-      Unowned: 1 of 3 files
-        /docs/a.md  1 file  no rule matches
-
-      Depends on one person: none
-
-      Rules that match nothing: none
-
-      Rules that never win: none
-
-      Names not in the roster: none
-      """)
-  })
-}
-
-test "two stars may stand for no folders, unless they and a slash end the pattern" with scenarios {
-  paths = ["top", "docs/a.md", "docs/x/b.md", "lib/c", "src/b", "src/x/b"]
-  with_repo(paths, "**/ @ana\ndocs/**/ @cy\nlib/** @ana @cy\nsrc/**/b @cy\n", () => {
-    expect check_repo("--each-file") == failing("""
-      /docs/a.md    line 1   @ana
-      /docs/x/b.md  line 2   @cy
-      /lib/c        line 3   @ana @cy
-      /src/b        line 4   @cy
-      /src/x/b      line 4   @cy
-      /top          no rule  nobody
-      """)
-  })
-}
-
-test "a long path pushes only its own row of the report to the right" with scenarios {
-  export = "services/billing/src/main/java/com/acme/billing/export"
-  paths: List<Text> = [
-    "NOTICE",
-    "main.c",
-    "{export}/formats/Csv.java",
-    "{export}/formats/Xml.kt",
-    "{export}/Job.c",
-  ]
-  rules_text = "*.c @ana @cy\n*.java @bo\n/{export}/formats/old/ @ana\n"
-  with_repo(paths.map(path => path[..]), rules_text, () => {
-    expect check_repo() == failing("""
-      Unowned: 3 of 5 files
-        /NOTICE                                                        1 file  no rule matches
-        /services/billing/src/main/java/com/acme/billing/export/formats/  2 files  no rule matches
-                                                                               line 2: @bo (departed)
-
-      Depends on one person: none
-
-      Rules that match nothing: 1
-        line 3  /services/billing/src/main/java/com/acme/billing/export/formats/old/
-
-      Rules that never win: none
-
-      Names not in the roster: none
-      """)
-  })
-}
-
-test "a column of --each-file is at most 60 wide" with scenarios {
-  with_repo(["a", "b".repeat(59), "c".repeat(60)], "* @ana\n", () => {
-    expect check_repo("--each-file") == passing("""
-      /a                                                            line 1  @ana
-      /bbbbbbbbbbbbbbbbbbbbbbbbbbbbbbbbbbbbbbbbbbbbbbbbbbbbbbbbbbb  line 1  @ana
-      /cccccccccccccccccccccccccccccccccccccccccccccccccccccccccccc  line 1  @ana
-      """)
-  })
-}
-
-test "rules for kinds of file cover folders too, and take their turn among the others"
-    with scenarios {
-  paths = [
-    ".js", "a.js", "a.min.js", "ajs", "chart.js/LICENSE", "src/b.js", "src/c.JS", "src/d.css",
-  ]
-  with_repo(paths, "*.css @bo\n*.min.js @bo\n**/*.js @ana @cy\n/src/ @cy\n*.go @ana\n", () => {
-    expect check_repo() == failing("""
-      Unowned: 1 of 8 files
-        /ajs  1 file  no rule matches
-
-      Depends on one person: 3 of 8 files
-        /src/  3 files  @cy
-
-      Rules that match nothing: 1
-        line 5  *.go
-
-      Rules that never win: 2
-        line 1  *.css     overridden by line 4
-        line 2  *.min.js  overridden by line 3
-
-      Names not in the roster: none
-      """)
-  })
-}
-
-test "a check passes if all of its gaps are accepted" with scenarios {
-  rules_text = "/src/ @ana\n/legacy/ @acme/old\n/vendor/\n"
-  with_rules(rules_text, () => {
-    write_file(
-      "accepted",
-      "# Known gaps\n/vendor/\n/legacy/ @Acme/Old @ghost # until the rewrite\nNOTICE\n",
-    )
-    list = "NOTICE\nlegacy/a.py\nlegacy/ftp/b.py\nsrc/main.c\nvendor/z/z.c\n"
-    expect check_list(list, "--accept accepted") == passing("""
-      Unowned and not accepted: none
-
-      Depends on one person: 1 of 5 files
-        /src/  1 file  @ana
-
-      Rules that match nothing: none
-
-      Rules that never win: none
-
-      Names not in the roster: none
-
-      Unowned but accepted: 4 of 5 files
-        /NOTICE    1 file  no rule matches
-        /legacy/  2 files  line 2: @acme/old (no active members)
-        /vendor/   1 file  line 3 names no owners
-
-      Accept lines not needed: none
-      """)
-  })
-}
-
-test "a gap with files of both kinds is in both sections" with scenarios {
-  rules_text = "/src/ @ana @cy\n/vendor/patches/ @bo\n/vendor/z/\n"
-  with_rules(rules_text, () => {
-    write_file("accepted", "/vendor/\n/src/\n/gone/ @bo\n")
-    list = """
-      src/main.c
-      vendor/a.c
-      vendor/b.c
-      vendor/patches/1.diff
-      vendor/patches/2.diff
-      vendor/z/z.c
-      """
-    expect check_list(list, "--accept accepted") == failing("""
-      Unowned and not accepted: 2 of 6 files
-        /vendor/  2 of 5 files  line 2: @bo (departed)
-
-      Depends on one person: none
-
-      Rules that match nothing: none
-
-      Rules that never win: none
-
-      Names not in the roster: none
-
-      Unowned but accepted: 3 of 6 files
-        /vendor/  3 of 5 files  no rule matches
-                                line 3 names no owners
-
-      Accept lines not needed: 2
-        line 2  /src/
-        line 3  /gone/
-      """)
-  })
-}
-
-test "--each-file names the line that accepts a file" with scenarios {
-  rules_text = "/a/ @bo @dee\n/b/ @acme/old\n/c/ @bo\n/d/ @dee\n/e/ @ana\n"
-  with_rules(rules_text, () => {
-    write_file(
-      "accepted",
-      "/a/ @bo\n/a/ @dee\n/b/ @bo\n/c/ @acme/old\n/d/ @dee @bo\n/d/\n/e/ @ana\n/f/\nx\n",
-    )
-    list = "a/x\nb/x\nc/x\nd/x\ne/x\nf/x\n"
-    expect check_list(list, "--accept accepted --each-file") == failing("""
-      /a/x  line 1   nobody
-      /b/x  line 2   nobody
-      /c/x  line 3   nobody
-      /d/x  line 4   nobody (accepted by line 5)
-      /e/x  line 5   @ana
-      /f/x  no rule  nobody (accepted by line 9)
-      """)
-  })
-}
-
-test "a line isn't needed if later ones accept all of its files" with scenarios {
-  rules_text = "*.pb.go @dee\n/main.go @ana @cy\n*.pb.go @bo\n"
-  with_rules(rules_text, () => {
-    write_file("accepted", "/gen/a.pb.go @bo\n*.pb.go @bo\n/gen/ @dee\n")
-    list = "gen/a.pb.go\ngen/b.pb.go\nmain.go\n"
-    expect check_list(list, "--accept accepted") == passing("""
-      Unowned and not accepted: none
-
-      Depends on one person: none
-
-      Rules that match nothing: none
-
-      Rules that never win: 1
-        line 1  *.pb.go  overridden by line 3
-
-      Names not in the roster: none
-
-      Unowned but accepted: 2 of 3 files
-        /gen/  2 files  line 3: @bo (departed)
-
-      Accept lines not needed: 2
-        line 1  /gen/a.pb.go
-        line 3  /gen/
-      """)
   })
 }
 
@@ -624,29 +335,6 @@ test "a rule or an accept line that only another folder needs isn't offered for 
   })
 }
 
-test "a rule covers a name with a private-use character, and not one with an invalid byte"
-    with scenarios {
-  with_rules("* @ana @cy\n/x\u{10fe80}/ @bo\n", () => {
-    expect check_list("x\u{10fe80}/a\n").exit_code == 1
-    expect check_list(concat(["x", [0x80], "/a\n"])).exit_code == 0
-
-    write_file("owners", "* @bo\n/x\u{10fe80}/ @ana @cy\n*.\u{10feff} @ana @cy\n")
-    expect check_list("README\nx\u{10fe80}/a\nx/b\ny.\u{10feff}\n") == failing("""
-      Unowned: 2 of 4 files
-        /README  1 file  line 1: @bo (departed)
-        /x/      1 file  line 1: @bo (departed)
-
-      Depends on one person: none
-
-      Rules that match nothing: none
-
-      Rules that never win: none
-
-      Names not in the roster: none
-      """)
-  })
-}
-
 test "a draft begins with a line break if the accept file's last line has none" with scenarios {
   with_rules("* @ana @cy\n/old/ @bo\n/new/\n", () => {
     write_file("accepted", "/old/ @bo")
@@ -674,47 +362,5 @@ test "adding the draft makes the check pass, wherever the accept file was cut of
 
     write_file("accepted", accepted + drafted.stdout)
     expect check_list(list, "--accept accepted --draft-accept") == CommandResult { exit_code: 0 }
-  })
-}
-
-test "rules for folders with spaces or with shared names take their turn among the others"
-    with scenarios {
-  rules_text = """
-    * @ana @cy
-    /projects/Project\\ 1/src/ @ana
-    /projects/Project\\ 1/ @bo
-    /projects/Project\\ 2/ @bo
-    Project\\ 2/ @cy
-    /projects/Project\\ 3/ @bo
-    /a0/b1/ @dee
-    /b1/a0/ @dee
-    """
-  with_rules(rules_text, () => {
-    list = """
-      projects/Project 1/src/a.c
-      projects/Project 10/src/b.c
-      projects/Project 2/c.c
-      projects/Project_3/d.c
-      a0/b1/e.c
-      a0/a0/b1/f.c
-      """
-    expect check_list(list) == failing("""
-      Unowned: 2 of 6 files
-        /a0/b1/               1 file  line 7: @dee (departed)
-        /projects/Project 1/  1 file  line 3: @bo (departed)
-
-      Depends on one person: 1 of 6 files
-        /projects/Project 2/  1 file  @cy
-
-      Rules that match nothing: 2
-        line 6  /projects/Project\\ 3/
-        line 8  /b1/a0/
-
-      Rules that never win: 2
-        line 2  /projects/Project\\ 1/src/  overridden by line 3
-        line 4  /projects/Project\\ 2/      overridden by line 5
-
-      Names not in the roster: none
-      """)
   })
 }
