@@ -332,7 +332,7 @@ pub fn World.roster_text(self, layout: Layout) -> Text {
 
 pub fn list_text(files: [File]) -> Text { files.map(file => ".{file.path}").join("\n") }
 
-// The model doesn't line up columns. The examples in main.tests check that.
+// The model doesn't line up columns. The examples in end_to_end/report.tests check that.
 pub fn without_padding(text: Str) -> Text {
   text.lines()
     .filter(line => not line.is_empty())

@@ -1,4 +1,4 @@
-// What the sections of the report and --each-file say, and how they are laid out.
+// What the sections of the report and --each-file say, and how they're laid out.
 import server/scenarios { write_file }
 import ../main { check_repo, failing, passing, sample_roster, section, with_repo }
 
