@@ -13,6 +13,24 @@ test "a list of files gives the same report as their folder" with scenarios {
   })
 }
 
+test "a list with NULs keeps each file once, with any quotes or CR in its name" with scenarios {
+  with_rules("* @ana\n/src/ @bo\n", () => {
+    list = "./src//a.c\0src/a.c\0src\0empty/\0also/.\0sub\0sub/.git\0.git/config\0\"q\"\0x\ry\0"
+    expect check_list(list, "--each-file") == failing("""
+      /"q"      line 1  @ana
+      /src/a.c  line 2  nobody
+      /x\u{fffd}y      line 1  @ana
+      """)
+  })
+}
+
+test "a list in lines is refused if git has quoted a path" with scenarios {
+  with_rules("* @ana\n/src/ @bo\n", () => {
+    expect check_list("src/a.c\r\n\"q\"\r\n")
+      == refusal("list:2: the path is quoted (use git ls-files -z)")
+  })
+}
+
 test "whichever read fails, the report is whole or there's none" with scenarios {
   with_repo(["a", "b/c", "b/d/e"], "* @all\ne @bo", () => {
     write_file("list", "a\nb/c\nb/d/e\n")
@@ -130,5 +148,15 @@ test "one byte-order mark at the start is passed over, and one inside a path is 
     list: Str = each("\u{feff}pay/a\nREADME\n./\u{feff}x\n", "pay/a\0README\0\u{feff}x\0")
     expect check_list(list, "--draft-accept") == failing("/pay/ @bo\n/\u{feff}x @dee")
     expect check_list(list, "--accept accepted --draft-accept") == CommandResult { exit_code: 0 }
+  })
+}
+
+test "a roster may begin with two marks, and an accept file that's just one isn't empty"
+    with scenarios {
+  with_rules("* @ana\n/old/ @bo\n", () => {
+    write_file("roster", "\u{feff}\u{feff}{sample_roster}")
+    write_file("accepted", "\u{feff}")
+    expect check_list("README\nold/a\n", "--accept accepted --draft-accept")
+      == failing("\n/old/ @bo")
   })
 }

@@ -16,6 +16,28 @@ test "hidden folders are searched, but git's own isn't even opened" with scenari
   })
 }
 
+test "the report on a walk covers hidden folders, and leaves out git's data" with scenarios {
+  paths = [
+    ".github/ci.yml", "NOTICE", "lib/a.c", "old/c.py", "old/ftp/b.py", ".git/config", "lib/.git",
+  ]
+  with_repo(paths, "/lib/ @ana\n/old/ @acme/old\n.github/ @ana @cy\n", () => {
+    expect check_repo() == failing("""
+      Unowned: 3 of 5 files
+        /NOTICE   1 file  no rule matches
+        /old/    2 files  line 2: @acme/old (no active members)
+
+      Depends on one person: 1 of 5 files
+        /lib/  1 file  @ana
+
+      Rules that match nothing: none
+
+      Rules that never win: none
+
+      Names not in the roster: none
+      """)
+  })
+}
+
 test "a tree that's missing, empty or partly unreadable gives no report" with scenarios {
   with_repo(["a", "secret/b", "empty/.git"], "* @all", () => {
     expect run_command("nowhere {inputs}") == refusal(`"nowhere": no such file or folder`)

@@ -112,3 +112,30 @@ test "a line isn't needed if later ones accept all of its files" with scenarios 
       """)
   })
 }
+
+test "an accept line covers what a rule would, and its ? fits a character of any size"
+    with scenarios {
+  with_rules("* @bo\n", () => {
+    write_file("accepted", "/caf?/ @bo\n/my\\ notes/?.md @bo\n/a0/b1/ @bo\n/docs/**/ @bo\n")
+    list = """
+      a0/a0/b1/f
+      a0/b1/e
+      caf/x
+      café/x
+      docs/a
+      docs/x/b
+      my notes/ab.md
+      my notes/é.md
+      """
+    expect check_list(list, "--accept accepted --each-file") == failing("""
+      /a0/a0/b1/f      line 1  nobody
+      /a0/b1/e         line 1  nobody (accepted by line 3)
+      /caf/x           line 1  nobody
+      /café/x          line 1  nobody (accepted by line 1)
+      /docs/a          line 1  nobody
+      /docs/x/b        line 1  nobody (accepted by line 4)
+      /my notes/ab.md  line 1  nobody
+      /my notes/é.md   line 1  nobody (accepted by line 2)
+      """)
+  })
+}

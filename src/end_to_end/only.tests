@@ -156,6 +156,34 @@ test "a rule or an accept line that only another folder needs isn't offered for 
   })
 }
 
+test "a folder fails for its own gap, and the advice is about the whole tree" with scenarios {
+  with_rules("/web/ @ana @cy\n/web/gen/\n/api/ @ana\n/api/ @bo @zed\n/gone/ @cy\n", () => {
+    write_file("accepted", "/api/ @bo @zed\n/web/gen/a.js\n/gone/\n")
+    list = "README\napi/q.sql\nweb/app.js\nweb/gen/a.js\nweb/gen/b.js\n"
+    expect check_list(list, "--accept accepted --only web//.") == failing("""
+      Unowned and not accepted: 1 of 3 files
+        /web/gen/  1 of 2 files  line 2 names no owners
+
+      Depends on one person: none
+
+      Rules that match nothing: 1
+        line 5  /gone/
+
+      Rules that never win: 1
+        line 3  /api/  overridden by line 4
+
+      Names not in the roster: 1
+        @zed  line 4
+
+      Unowned but accepted: 1 of 3 files
+        /web/gen/  1 of 2 files  line 2 names no owners
+
+      Accept lines not needed: 1
+        line 3  /gone/
+      """)
+  })
+}
+
 test "a folder may be spelled in several ways" with scenarios {
   with_rules("", () => {
     path = each("web/app", "/web/app/", "./web/app", "web//app/.")

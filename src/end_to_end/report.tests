@@ -1,6 +1,6 @@
 // What the sections of the report and --each-file say, and how they're laid out.
 import server/scenarios { write_file }
-import ../main { check_repo, failing, passing, sample_roster, section, with_repo }
+import ../main { check_list, check_repo, failing, passing, section, with_repo, with_rules }
 
 test "each gap says why nobody answers for it" with scenarios {
   paths = ["NOTICE", "old/a", "old/b/c", "old/d", "src/a", "src/gen/b"]
@@ -46,12 +46,64 @@ test "a dead rule either matches nothing or is overridden, by one rule or severa
 
 test "names that the roster doesn't list are shown with where they're used" with scenarios {
   with_repo(["a"], "* @anna @anna @ana\n/gone @Anna @bo", () => {
-    write_file("roster", "{sample_roster}\nteam @web @anna @aaron")
+    write_file("roster", "{main.sample_roster}\nteam @web @anna @aaron")
     expect section("Names") == """
       Names not in the roster: 2
         @aaron  team @web
         @anna   line 1, line 2, team @web
       """
+  })
+}
+
+test "teams may contain each other, and a person with two names counts once" with scenarios {
+  with_rules("/a/ @red ana@acme.example\n/b/ @gone @Eve\n/c/ @red @cy\n/d/ @cy\n", () => {
+    write_file(
+      "roster",
+      """
+        team @red @blue @bo
+        team @blue @red @Ana
+        team ana@acme.example @ana
+        team @gone @lost
+        team @lost @gone @bo @zed
+        active @ana @cy
+        departed @bo
+        """,
+    )
+    expect check_list("a/1\nb/2\nc/3\nd/4\nd/5\n") == failing("""
+      Unowned: 1 of 5 files
+        /b/  1 file  line 2: @gone (no active members), @eve (not in the roster)
+
+      Depends on one person: 3 of 5 files
+        /d/  2 files  @cy
+        /a/   1 file  @ana
+
+      Rules that match nothing: none
+
+      Rules that never win: none
+
+      Names not in the roster: 2
+        @eve  line 2
+        @zed  team @lost
+      """)
+  })
+}
+
+test "a long list of lines shows the first ten, and counts the rest" with scenarios {
+  names = "abcdefghijkl".char_list()
+  with_rules("* @bo\n" + names.map(name => "/{name} @ana @cy @zed\n").join(""), () => {
+    expect check_list(names.map(name => "{name}\n").join("")) == passing("""
+      Unowned: none
+
+      Depends on one person: none
+
+      Rules that match nothing: none
+
+      Rules that never win: 1
+        line 1  *  overridden by lines 2, 3, 4, 5, 6, 7, 8, 9, 10, 11 and 2 more
+
+      Names not in the roster: 1
+        @zed  line 2, line 3, line 4, line 5, line 6, line 7, line 8, line 9, line 10, line 11 and 2 more
+      """)
   })
 }
 
