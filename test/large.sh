@@ -1,6 +1,7 @@
 #!/bin/sh
 # A large monorepo: a million files in 5,000 packages, with a rule and a team for each package.
 set -eu
+. "$(dirname "$0")/timing.sh"
 
 awk 'BEGIN {
   for (package = 0; package < 5000; package++)
@@ -54,8 +55,7 @@ grep '^[A-Z]' out | diff expected -
 # Rules for kinds of file take at most about three times the processor time of a run without them.
 echo 'active @ana @cy' > roster
 echo '* @ana @cy' > owners
-("$PROGRAM" --files-from files --rules owners --roster roster > out && times > spent)
-limit=$(awk -F '[ms ]+' 'NR == 2 { print int(3 * (60 * ($1 + $3) + $2 + $4)) + 1 }' spent)
+measure 3 0 "$PROGRAM" --files-from files --rules owners --roster roster > out
 
 # Adds 500 rules from a format, and expects so many rules to match nothing and never to win.
 check_kinds() {
@@ -64,11 +64,7 @@ check_kinds() {
     for (kind = 0; kind < 500; kind++) printf "%s" format " @ana @cy\n", kind % 2 ? "**/" : "", kind
   }' > owners
 
-  if ! (ulimit -t "$limit" && "$PROGRAM" --files-from files --rules owners --roster roster > out); then
-    echo "500 rules like $1 failed, or took over $limit seconds"
-    exit 1
-  fi
-
+  within_limit "500 rules like $1" "$PROGRAM" --files-from files --rules owners --roster roster > out
   grep -qx "Rules that match nothing: $2" out
   grep -qx "Rules that never win: $3" out
 }

@@ -2,6 +2,7 @@
 # In a million files, every tenth is a gap by itself. A draft of them makes the check pass, in at
 # most about ten times the processor time that it took to write.
 set -eu
+. "$(dirname "$0")/timing.sh"
 
 printf '* @ana @cy\n*.x @bo\n' > owners
 printf 'active @ana @cy\ndeparted @bo\n' > roster
@@ -17,14 +18,9 @@ check_draft() {
 
   shape=$1
   set -- "$PROGRAM" --files-from files --rules owners --roster roster
-  ("$@" --draft-accept > accepted || test $? = 1; times > spent)
+  measure 10 1 "$@" --draft-accept > accepted
   test "$(wc -l < accepted)" -eq 100000
-  limit=$(awk -F '[ms ]+' 'NR == 2 { print int(10 * (60 * ($1 + $3) + $2 + $4)) + 1 }' spent)
-  if ! (ulimit -t "$limit" && "$@" --accept accepted > out); then
-    echo "a draft of paths like $shape failed, or took over $limit seconds"
-    exit 1
-  fi
-
+  within_limit "a draft of paths like $shape" "$@" --accept accepted > out
   grep -qx 'Unowned but accepted: 100,000 of 1,000,000 files' out
 }
 

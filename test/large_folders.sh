@@ -2,6 +2,7 @@
 # A million files in 5,000 folders, with a plain rule for each. Whatever the folders are called, a run
 # takes at most about three times the processor time that it does for simple names.
 set -eu
+. "$(dirname "$0")/timing.sh"
 
 echo 'active @ana @cy' > roster
 
@@ -19,16 +20,12 @@ write_inputs() {
 }
 
 write_inputs '"projects/Project_" n'
-("$PROGRAM" --files-from files --rules owners --roster roster > expected && times > spent)
-limit=$(awk -F '[ms ]+' 'NR == 2 { print int(3 * (60 * ($1 + $3) + $2 + $4)) + 1 }' spent)
+measure 3 0 "$PROGRAM" --files-from files --rules owners --roster roster > expected
 
 check_folders() {
   write_inputs "$1"
-  if ! (ulimit -t "$limit" && "$PROGRAM" --files-from files --rules owners --roster roster > out); then
-    echo "rules for folders like $1 failed, or took over $limit seconds"
-    exit 1
-  fi
-
+  within_limit "rules for folders like $1" \
+    "$PROGRAM" --files-from files --rules owners --roster roster > out
   diff expected out
 }
 
