@@ -20,24 +20,24 @@ pub spec fn is_wholly(
 }
 
 // Whether the area is the file's highest folder that wholly stands as it does, or else the file.
-// Only a file within `top` has a home, and it's never higher than `top`.
+// Only a file within `checked_folder` has a home, and it's never higher than `checked_folder`.
 pub spec fn is_home(
   area: Area,
   file: Int,
   files: [Names],
   standings: [Standing],
-  top: [Text],
+  checked_folder: [Text],
 ) -> Bool {
   0 <= file < files.size
-    and is_within(files[file], top)
-    and top.is_prefix_of(area.path)
+    and is_within(files[file], checked_folder)
+    and checked_folder.is_prefix_of(area.path)
     and standings.get(file) == area.standing
     and if area.is_folder {
       is_inside(files[file], area.path) and is_wholly(area.standing, area.path, files, standings)
     } else {
       files[file] == area.path
     }
-    and every depth in top.size..area.path.size {
+    and every depth in checked_folder.size..area.path.size {
       not is_wholly(area.standing, area.path[..depth], files, standings)
     }
 }
@@ -46,30 +46,41 @@ pub spec fn unowned_total(areas: Map<Area, List<Int>>) -> Int {
   areas.entry_list().sum(entry => if entry.key.standing is :unowned { entry.value.size } else { 0 })
 }
 
-// How many of the files before `end` are within `top` and unowned.
-pub spec fn unowned_before(end: Int, files: [Names], standings: [Standing], top: [Text]) -> Int {
+// How many of the files before `end` are within `checked_folder` and unowned.
+pub spec fn unowned_before(
+  end: Int,
+  files: [Names],
+  standings: [Standing],
+  checked_folder: [Text],
+) -> Int {
   range_list(0, min(end, files.size))
-    .count(file => is_within(files[file], top) and standings.get(file) == :unowned)
+    .count(file => is_within(files[file], checked_folder) and standings.get(file) == :unowned)
 }
 
-// Gives the files of each area within the folder `top`, in the order of `files`.
-pub fn roll_up(files: [Names], standings: [Standing], top: [Text]) -> Map<Area, List<Int>> {
+// Gives the files of each area within `checked_folder`, in the order of `files`.
+pub fn roll_up(
+  files: [Names],
+  standings: [Standing],
+  checked_folder: [Text],
+) -> Map<Area, List<Int>> {
   proved require files.size == standings.size
 
-  // Every file within `top` is listed under its home, and only there.
+  // Every file within `checked_folder` is listed under its home, and only there.
   claim every file in 0..files.size {
-    if is_within(files[file], top) {
+    if is_within(files[file], checked_folder) {
       any _, listed in result { listed.has(file) }
     }
   }
 
   claim every area, listed in result {
-    listed.size > 0 and every file in listed { is_home(area, file, files, standings, top) }
+    listed.size > 0
+      and every file in listed { is_home(area, file, files, standings, checked_folder) }
   }
 
   // The counts add up, so no file is listed twice.
-  claim result.values().sum(listed => listed.size) == files.count(file => is_within(file, top))
-  claim unowned_total(result) == unowned_before(files.size, files, standings, top)
+  claim result.values().sum(listed => listed.size)
+    == files.count(file => is_within(file, checked_folder))
+  claim unowned_total(result) == unowned_before(files.size, files, standings, checked_folder)
 
   // No folder is called unowned while somebody answers for a file in it.
   claim every area, _ in result {
@@ -84,21 +95,22 @@ pub fn roll_up(files: [Names], standings: [Standing], top: [Text]) -> Map<Area, 
   var areas = Map<Area, List<Int>>()
   for file in 0..files.size {
     invariant every done in 0..file {
-      if is_within(files[done], top) {
+      if is_within(files[done], checked_folder) {
         any _, listed in areas { listed.has(done) }
       }
     }
 
     invariant every area, listed in areas {
-      listed.size > 0 and every each in listed { is_home(area, each, files, standings, top) }
+      listed.size > 0
+        and every each in listed { is_home(area, each, files, standings, checked_folder) }
     }
 
     invariant areas.values().sum(listed => listed.size)
-      == files[..file].count(done => is_within(done, top))
-    invariant unowned_total(areas) == unowned_before(file, files, standings, top)
+      == files[..file].count(done => is_within(done, checked_folder))
+    invariant unowned_total(areas) == unowned_before(file, files, standings, checked_folder)
 
-    if is_within(files[file], top) {
-      areas.get_or_insert(home(file, files, standings, top, folders), []).push(file)
+    if is_within(files[file], checked_folder) {
+      areas.get_or_insert(home(file, files, standings, checked_folder, folders), []).push(file)
     }
   }
 
@@ -164,16 +176,16 @@ fn home(
   file: Int,
   files: [Names],
   standings: [Standing],
-  top: [Text],
+  checked_folder: [Text],
   folders: Map<[Text], Folder>,
 ) -> Area {
-  proved require 0 <= file < files.size == standings.size, is_within(files[file], top)
+  proved require 0 <= file < files.size == standings.size, is_within(files[file], checked_folder)
   proved require is_survey(folders, files, standings, files.size)
-  claim is_home(result, file, files, standings, top)
+  claim is_home(result, file, files, standings, checked_folder)
 
   names = files[file]
   standing = standings[file]
-  for depth in top.size..names.size {
+  for depth in checked_folder.size..names.size {
     if not folders[names[..depth]].is_mixed {
       return Area { path: names[..depth], is_folder: true, standing }
     }

@@ -1,8 +1,8 @@
 import tasks
 
 // Each area that has the wanted standing, with its number of files.
-fn areas_of(wanted: Standing, files: [(Str, Standing)], top: Names = []) -> Text {
-  roll_up(files.map(file => tree.split_path(file.0)), files.map(file => file.1), top)
+fn areas_of(wanted: Standing, files: [(Str, Standing)], checked_folder: Names = []) -> Text {
+  roll_up(files.map(file => tree.split_path(file.0)), files.map(file => file.1), checked_folder)
     .filter_map((area, listed) => if area.standing == wanted {
       "{area.text()}={listed.size}"
     } else {

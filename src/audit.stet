@@ -11,18 +11,18 @@ import ./tree { Names, is_within }
 
 part proofs/audit
 
-// `files` is the whole tree, and only those within `folder` are checked. `accept_lines` is none if
-// no accept file was named.
+// `files` is the whole tree, and only those within `checked_folder` are checked. `accept_lines` is
+// none if no accept file was named.
 pub data Inputs {
   files: List<Names>,
   rules: List<Rule>,
   roster: Roster,
   accept_lines: List<Rule>? = none,
   accept_ends_mid_line: Bool = false,
-  folder: Names = [],
+  checked_folder: Names = [],
 }
 
-pub fn Inputs.is_checked(self, file: Names) -> Bool { is_within(file, @folder) }
+pub fn Inputs.is_checked(self, file: Names) -> Bool { is_within(file, @checked_folder) }
 
 pub fn Inputs.checked_count(self) -> Int { @files.count(file => @is_checked(file)) }
 
@@ -140,7 +140,7 @@ pub fn Audit.new(inputs: Inputs) -> Audit {
   claim result.areas.values().sum(listed => listed.size) == inputs.checked_count()
   claim every area, listed in result.areas {
     listed.size > 0 and every file in listed {
-      is_home(area, file, inputs.files, result.standings, inputs.folder)
+      is_home(area, file, inputs.files, result.standings, inputs.checked_folder)
     }
   }
 
@@ -181,7 +181,7 @@ pub fn Audit.new(inputs: Inputs) -> Audit {
     winners.map(winner => if winner is some(rule) { by_rule[rule] } else { Standing.unowned })
   found = Audit {
     are_checked: inputs.files.map(file => inputs.is_checked(file)),
-    areas: areas.roll_up(inputs.files, standings, inputs.folder),
+    areas: areas.roll_up(inputs.files, standings, inputs.checked_folder),
     fates: fates.find_fates(inputs.rules, inputs.files, index, winners),
     credits: credits_of(inputs, winners, standings),
     winners,
@@ -295,7 +295,7 @@ pub proof fn folder_changes_no_file(inputs: Inputs) {
   require tree.are_distinct_files(inputs.files)
 
   spec narrow = Audit(inputs)
-  spec whole = Audit(Inputs { ..inputs, folder: [] })
+  spec whole = Audit(Inputs { ..inputs, checked_folder: [] })
   claim narrow.winners == whole.winners, narrow.standings == whole.standings
   claim narrow.credits == whole.credits, narrow.fates == whole.fates
 }

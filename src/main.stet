@@ -17,7 +17,7 @@ part reading, walk
 // Shows the files of a source tree that have no active reviewer.
 // Exits with 0 if every file has one or is accepted, with 1 if not, and with 2 if it can't tell.
 data Options {
-  folder: cli.File?,  // the top of the source tree
+  top: cli.File?,  // the top of the source tree
   files_from: cli.FileOrDash?,  // a list of the tree's files, such as git ls-files -z prints
   rules: cli.File,  // the ownership file, in the syntax of GitHub's CODEOWNERS
   roster: cli.File,  // lines of "active NAME...", "departed NAME..." and "team NAME MEMBER..."
@@ -26,11 +26,11 @@ data Options {
   each_file: Bool,  // list every file with its active reviewers, in place of the report
   draft_accept: Bool,  // print lines that would accept the remaining gaps, in place of the report
 }
-  where (folder is none) != (files_from is none), "give either FOLDER or --files-from",
+  where (top is none) != (files_from is none), "give either FOLDER or --files-from",
     not (each_file and draft_accept), "--each-file and --draft-accept can't be used together",
     only != "", "--only can't be empty (write . for the whole tree)"
 
-Options is cli.Cli { folder as "FOLDER", only as "--only PATH" }
+Options is cli.Cli { top as "FOLDER", only as "--only PATH" }
 
 type Output = findings | each_file | draft
 
@@ -96,7 +96,7 @@ fn main() -> u8 {
   // accepted, or if it only asked for help.
   claim if result == 0 {
     cli.report returned 0 or any read_inputs returned inputs {
-      has_files(inputs.folder, inputs.files) and not has_gap(inputs)
+      has_files(inputs.checked_folder, inputs.files) and not has_gap(inputs)
     }
   }
 

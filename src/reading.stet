@@ -11,7 +11,7 @@ fn parse_file<T: Owned>(file: cli.File, parse: fn(Str) -> T fails Mistake) -> T 
 }
 
 fn read_files(options: Options) -> List<Names> {
-  if options.folder is some(folder) { return files_in(walk_tree(folder.path())) }
+  if options.top is some(top) { return files_in(walk_tree(top.path())) }
 
   list = options.files_from else panic("Options has either a folder or a list")
   bytes = io.reader_or_stdin(list.path()).read_all()
@@ -57,9 +57,9 @@ fn read_inputs(options: Options) -> Inputs {
   }
 
   // The files come from a walk of the folder that was named, or from the whole list.
-  claim if succeeds and options.folder is some(folder) {
-    any walk_tree(top) returned walked {
-      top == folder.path() and any files_in(entries) returned files {
+  claim if succeeds and options.top is some(top) {
+    any walk_tree(path) returned walked {
+      path == top.path() and any files_in(entries) returned files {
         identical(entries, walked) and result.files == files
       }
     }
@@ -74,7 +74,8 @@ fn read_inputs(options: Options) -> Inputs {
 
   // What's checked is the folder that was asked for, or else the whole tree, and it has files.
   claim if succeeds {
-    result.folder == options.checked_folder() and has_files(result.folder, result.files)
+    result.checked_folder == options.checked_folder()
+      and has_files(result.checked_folder, result.files)
   }
 
   // Inputs that can be read and understood are never refused, unless there are no files to check.
@@ -106,7 +107,7 @@ fn read_inputs(options: Options) -> Inputs {
     accept_lines,
     accept_ends_mid_line,
     files: read_files(options),
-    folder: options.checked_folder(),
+    checked_folder: options.checked_folder(),
   }
 
   // An empty tree or a misspelled folder would pass, and it's almost surely a mistake.

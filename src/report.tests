@@ -41,17 +41,17 @@ test "the same with an accept file, whose lines that aren't needed can all be de
   expect each_file(inputs, Audit(inputs)) == listing
 }
 
-test "the same for one folder" (world: World, accept: List<ModelRule>, top: Folder) {
+test "the same for one folder" (world: World, accept: List<ModelRule>, only: Folder) {
   inputs = Inputs {
     ..inputs_of(world, File.all, Layout {}),
     accept_lines: rules.parse(Layout {}.rules_text(accept)),
-    folder: tree.parse_folder(top.path),
+    checked_folder: tree.parse_folder(only.path),
   }
 
   found = Audit(inputs)
-  expect without_padding(findings(inputs, found)) == world.expected_report(File.all, accept, top)
+  expect without_padding(findings(inputs, found)) == world.expected_report(File.all, accept, only)
   expect without_padding(each_file(inputs, found))
-    == world.expected_each_file(top.files_of(File.all), accept)
+    == world.expected_each_file(only.files_of(File.all), accept)
 }
 
 test "a name that's used in many places has the first ten listed" {

@@ -91,10 +91,10 @@ fn World.reviewers(self, file: File) -> List<Owner> {
   people.filter(person => reached.has(person) and not @departed.has(person))
 }
 
-// The areas whose files have just these reviewers, each with its files, which are all in `top`.
-fn World.areas(self, files: [File], wanted: [Owner], top: Folder) -> Map<Text, List<File>> {
+// The areas whose files have just these reviewers, each with its files, which are all in `only`.
+fn World.areas(self, files: [File], wanted: [Owner], only: Folder) -> Map<Text, List<File>> {
   files.filter(file => @reviewers(file) == wanted).group_by(file => {
-    for end in top.path.size..file.path.size {
+    for end in only.path.size..file.path.size {
       folder = file.path[..end]
       inside = files.filter(other => other.path.starts_with(folder))
       if folder.ends_with("/") and inside.all(other => @reviewers(other) == wanted) {
@@ -149,9 +149,15 @@ fn World.unaccepted(self, files: [File], accept: [ModelRule]?) -> List<File> {
 }
 
 // A section for the unowned files that are `chosen`.
-fn World.expected_gaps(self, title: Str, files: [File], chosen: [File], top: Folder) -> List<Text> {
+fn World.expected_gaps(
+  self,
+  title: Str,
+  files: [File],
+  chosen: [File],
+  only: Folder,
+) -> List<Text> {
   var lines: List<Text> = [heading(title, chosen.size, " of {files.size.with_noun("file")}")]
-  for path, inside in @areas(files, [], top) {
+  for path, inside in @areas(files, [], only) {
     shown = inside.filter(file => chosen.has(file))
     if shown.is_empty() { continue }
 
@@ -164,14 +170,14 @@ fn World.expected_gaps(self, title: Str, files: [File], chosen: [File], top: Fol
   lines
 }
 
-fn World.expected_lone_reviewers(self, files: [File], top: Folder) -> List<Text> {
+fn World.expected_lone_reviewers(self, files: [File], only: Folder) -> List<Text> {
   of_all = " of {files.size.with_noun("file")}"
   var lines = List<Text>()
   lines.push(
     heading("Depends on one person", files.count(file => @reviewers(file).size == 1), of_all)
   )
   for person in people.sorted_by(person => -files.count(file => @reviewers(file) == [person])) {
-    for path, inside in @areas(files, [person], top) {
+    for path, inside in @areas(files, [person], only) {
       lines.push("{path} {inside.size.with_noun("file")} @{person.name}")
     }
   }
@@ -217,7 +223,12 @@ fn World.expected_unknown_names(self) -> List<Text> {
   lines
 }
 
-fn World.expected_acceptances(self, files: [File], accept: [ModelRule], top: Folder) -> List<Text> {
+fn World.expected_acceptances(
+  self,
+  files: [File],
+  accept: [ModelRule],
+  only: Folder,
+) -> List<Text> {
   var unneeded = List<Text>()
   for at, line in accept {
     if not files.any(file => @credit(file, accept) == at) {
@@ -226,9 +237,9 @@ fn World.expected_acceptances(self, files: [File], accept: [ModelRule], top: Fol
   }
 
   unneeded.insert(0, heading("Accept lines not needed", unneeded.size))
-  checked = top.files_of(files)
+  checked = only.files_of(files)
   accepted = checked.filter(file => @credit(file, accept) is not none)
-  @expected_gaps("Unowned but accepted", checked, accepted, top) + unneeded
+  @expected_gaps("Unowned but accepted", checked, accepted, only) + unneeded
 }
 
 // What the report says can be deleted is judged by all of the files, by rule 4 of NOTES.md.
@@ -236,15 +247,15 @@ pub fn World.expected_report(
   self,
   files: [File],
   accept: [ModelRule]? = none,
-  top: Folder = :whole,
+  only: Folder = :whole,
 ) -> Text {
-  checked = top.files_of(files)
+  checked = only.files_of(files)
   title = if accept is none { "Unowned" } else { "Unowned and not accepted" }
-  var lines = @expected_gaps(title, checked, @unaccepted(checked, accept), top)
-    + @expected_lone_reviewers(checked, top)
+  var lines = @expected_gaps(title, checked, @unaccepted(checked, accept), only)
+    + @expected_lone_reviewers(checked, only)
     + @expected_dead_rules(files)
     + @expected_unknown_names()
-  if accept is some(written) { lines += @expected_acceptances(files, written, top) }
+  if accept is some(written) { lines += @expected_acceptances(files, written, only) }
   lines.join("\n")
 }
 
@@ -264,10 +275,10 @@ pub fn World.expected_draft(
   files: [File],
   accept: [ModelRule]?,
   layout: Layout,
-  top: Folder = :whole,
+  only: Folder = :whole,
 ) -> Text {
   var text = ""
-  for path, inside in @areas(top.files_of(files), [], top) {
+  for path, inside in @areas(only.files_of(files), [], only) {
     left = @unaccepted(inside, accept)
     owners = Owner.all.filter(owner => left.any(file => @named_owners(file).has(owner)))
     names = owners.map(owner => " @{owner.name}").sorted()

@@ -10,7 +10,7 @@ proof fn counts_are_true(found: Audit, inputs: Inputs, end: Int) {
 
   claim found.count_before(end, true) + found.count_before(end, false) == found.unowned_before(end)
   claim found.unowned_before(end)
-    == areas.unowned_before(end, inputs.files, found.standings, inputs.folder)
+    == areas.unowned_before(end, inputs.files, found.standings, inputs.checked_folder)
   claim found.unowned_before(end)
     == inputs.files[..end].count(file => inputs.is_checked(file) and inputs.is_unowned(file))
   claim if inputs.is_bytewise() {
