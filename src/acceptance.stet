@@ -1,5 +1,5 @@
-// Which line of the accept file each file is credited to. A line is written like a rule, and lines
-// and files are known by their indexes.
+// The accept file, and which of its lines each file is credited to. A line is written like a rule,
+// and lines and files are known by their indexes.
 import ./name_index { NameIndex }
 import ./outline_index { OutlineIndex }
 import ./ownership { is_match }
@@ -7,6 +7,16 @@ import ./pattern { Step }
 import ./rules { Rule }
 import ./syntax { Name }
 import ./tree { Names }
+
+// If the file ends in mid-line, whatever is added to it has to begin with a line break.
+pub data AcceptFile { lines: List<Rule>, ends_mid_line: Bool }
+
+pub fn parse(text: Str) -> AcceptFile {
+  AcceptFile {
+    lines: rules.parse(text),
+    ends_mid_line: not text.is_empty() and not text.ends_with("\n"),
+  }
+}
 
 // `named` has the owners that an unowned file's rule names, and is none for any other file.
 pub spec fn accepts(line: Rule, file: Names, named: [Name]?) -> Bool {

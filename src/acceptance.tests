@@ -5,17 +5,19 @@ const sample_rules = "/active @ana @bo\n/blank\n/both @bo @dee\n/one @bo\n/team 
 
 // Each file that's accepted, with the number of the line that it's credited to.
 fn accepted(accept_text: Str) -> Text {
-  lines = rules.parse(accept_text)
+  accept_file = parse(accept_text)
   inputs = Inputs {
     files: tree.parse_list("active\nblank\nboth\nno_rule\none\nteam"),
     rules: rules.parse(sample_rules),
     roster: roster.parse("active @ana\ndeparted @bo @dee\nteam @old @bo"),
-    accept_lines: lines,
+    accept_file,
   }
 
   var found = List<Text>()
   for file, credit in Audit(inputs).credits {
-    if credit is some(at) { found.push("{inputs.files[file][0]}={lines[at].line}") }
+    if credit is some(at) {
+      found.push("{inputs.files[file][0]}={accept_file.lines[at].line}")
+    }
   }
 
   found.join(" ")

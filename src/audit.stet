@@ -1,5 +1,5 @@
 // Applies the rules and the roster to a tree. The report only puts what's found here into words.
-import ./acceptance
+import ./acceptance { AcceptFile }
 import ./areas { Area, Standing, is_home }
 import ./fates { Fate, is_fate }
 import ./name_index { NameIndex }
@@ -11,14 +11,12 @@ import ./tree { Names, is_within }
 
 part proofs/audit
 
-// `files` is the whole tree, and only those within `checked_folder` are checked. `accept_lines` is
-// none if no accept file was named.
+// `files` is the whole tree, and only those within `checked_folder` are checked.
 pub data Inputs {
   files: List<Names>,
   rules: List<Rule>,
   roster: Roster,
-  accept_lines: List<Rule>? = none,
-  accept_ends_mid_line: Bool = false,
+  accept_file: AcceptFile? = none,
   checked_folder: Names = [],
 }
 
@@ -44,12 +42,12 @@ pub spec fn Inputs.is_accepted_by(self, line: Rule, file: Names) -> Bool {
   }
 }
 
-pub spec fn Inputs.lines(self) -> [Rule] {
-  if @accept_lines is some(lines) { lines } else { [] }
+pub spec fn Inputs.accept_lines(self) -> [Rule] {
+  if @accept_file is some(file) { file.lines } else { [] }
 }
 
 pub spec fn Inputs.is_accepted(self, file: Names) -> Bool {
-  any line in @lines() { @is_accepted_by(line, file) }
+  any line in @accept_lines() { @is_accepted_by(line, file) }
 }
 
 pub spec fn Inputs.is_unaccepted(self, file: Names) -> Bool {
@@ -62,7 +60,7 @@ pub spec fn Inputs.fails_check(self, file: Names) -> Bool {
 
 // Either no accept line has a `?`, or every path is ASCII. That's always so without an accept file.
 pub spec fn Inputs.is_bytewise(self) -> Bool {
-  every line in @lines() {
+  every line in @accept_lines() {
     every file in @files { line.pattern.is_bytewise_on(file) }
   }
 }
@@ -72,9 +70,10 @@ pub spec fn are_credits(credits: [Int?], inputs: Inputs) -> Bool {
   credits.size == inputs.files.size and every file, credit in credits {
     names = inputs.files[file]
     (if credit is some(at) {
-      0 <= at < inputs.lines().size and inputs.is_accepted_by(inputs.lines()[at], names)
+      0 <= at < inputs.accept_lines().size
+        and inputs.is_accepted_by(inputs.accept_lines()[at], names)
     })
-      and every later, line in inputs.lines() {
+      and every later, line in inputs.accept_lines() {
         if line.pattern.is_bytewise_on(names) and inputs.is_accepted_by(line, names) {
           credit is some(at) and later <= at
         }
@@ -201,12 +200,12 @@ fn credits_of(inputs: Inputs, winners: [Int?], standings: [Standing]) -> List<In
 
   claim are_credits(result, inputs)
 
-  lines = inputs.accept_lines else return List.filled(winners.size, none)
+  accept_file = inputs.accept_file else return List.filled(winners.size, none)
   named: List<[Name]?> = List.filled_by(winners.size, file => {
     if standings[file] is :unowned { inputs.owners_named_by(winners[file]) } else { none }
   })
 
-  acceptance.find_credits(lines, inputs.files, named)
+  acceptance.find_credits(accept_file.lines, inputs.files, named)
 }
 
 pub fn Inputs.owners_named_by(self, winner: Int?) -> [Name] {
@@ -281,12 +280,12 @@ pub spec fn Audit.areas_hold_the_files(self) -> Bool {
 
 // Whoever deletes the lines that the report calls not needed, or only some of them, changes no
 // file's acceptance.
-pub proof fn unneeded_lines_can_be_deleted(inputs: Inputs, credits: [Int?], kept: List<Rule>) {
+pub proof fn unneeded_lines_can_be_deleted(inputs: Inputs, credits: [Int?], kept: AcceptFile) {
   require are_credits(credits, inputs), inputs.is_bytewise()
-  require every line in kept { inputs.lines().has(line) }
-  require every at, line in inputs.lines() { kept.has(line) or not credits.has(at) }
+  require every line in kept.lines { inputs.accept_lines().has(line) }
+  require every at, line in inputs.accept_lines() { kept.lines.has(line) or not credits.has(at) }
   claim every file in inputs.files {
-    Inputs { ..inputs, accept_lines: kept }.is_accepted(file) == inputs.is_accepted(file)
+    Inputs { ..inputs, accept_file: kept }.is_accepted(file) == inputs.is_accepted(file)
   }
 }
 

@@ -10,7 +10,9 @@ pub fn text(inputs: Inputs, found: Audit) -> Text {
   claim result.is_empty() == (found.count(are_accepted: false) == 0)
 
   // Its first line is never joined to the accept file's last.
-  claim if inputs.accept_ends_mid_line { result.is_empty() or result.starts_with("\n") }
+  claim if inputs.accept_file is some(file) and file.ends_mid_line {
+    result.is_empty() or result.starts_with("\n")
+  }
 
   var lines = ""
   for area, files in found.areas {
@@ -29,7 +31,11 @@ pub fn text(inputs: Inputs, found: Audit) -> Text {
     lines.push('\n')
   }
 
-  if inputs.accept_ends_mid_line and not lines.is_empty() { "\n" + lines } else { lines }
+  if inputs.accept_file?.ends_mid_line == true and not lines.is_empty() {
+    "\n" + lines
+  } else {
+    lines
+  }
 }
 
 spec fn is_named_by(winner: Int?, inputs: Inputs, owner: Name) -> Bool {

@@ -1,3 +1,4 @@
+import ./acceptance
 import ./columns
 import ./roster
 import ./rules
@@ -39,9 +40,9 @@ test "adding the draft makes the check pass, whatever the files are called" (
   }
 
   begun = text(inputs, Audit(inputs)).lines().first_items(kept_lines % 4).join("\n")
-  inputs.accept_lines = rules.parse(begun)
+  inputs.accept_file = acceptance.parse(begun)
   added = text(inputs, Audit(inputs))
-  inputs.accept_lines = rules.parse("{begun}\n{added}")
+  inputs.accept_file = acceptance.parse("{begun}\n{added}")
   found = Audit(inputs)
   expect found.count(are_accepted: false) == 0 and text(inputs, found) == ""
 }

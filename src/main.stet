@@ -4,11 +4,12 @@ import file_details
 import io
 import system
 import unix { FileInfo }
+import ./acceptance
 import ./audit { Audit, Inputs }
 import ./draft
 import ./report
 import ./roster
-import ./rules { Rule }
+import ./rules
 import ./syntax { Mistake }
 import ./tree { Names }
 

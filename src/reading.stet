@@ -47,12 +47,12 @@ fn read_inputs(options: Options) -> Inputs {
       any io.read_text(path, _) returned text {
         path == file.path()
           and rules.parse(text) returns parsed
-          and result.accept_lines is some(lines)
-          and identical(lines, parsed)
-          and result.accept_ends_mid_line == (text.size > 0 and text[text.size - 1] != '\n')
+          and result.accept_file is some(accept_file)
+          and identical(accept_file.lines, parsed)
+          and accept_file.ends_mid_line == (text.size > 0 and text[text.size - 1] != '\n')
       }
     } else {
-      result.accept_lines is none and not result.accept_ends_mid_line
+      result.accept_file is none
     }
   }
 
@@ -94,18 +94,14 @@ fn read_inputs(options: Options) -> Inputs {
       or any files_in returned files { not has_files(options.checked_folder(), files) }
   }
 
-  parsed_rules = parse_file(options.rules, rules.parse)
-  parsed_roster = parse_file(options.roster, roster.parse)
-  (accept_lines, accept_ends_mid_line): (List<Rule>?, Bool) = match options.accept {
-    some(file) => parse_file(file, text => (some(rules.parse(text)), syntax.ends_mid_line(text)))
-    none => (none, false)
-  }
-
   inputs = Inputs {
-    rules: parsed_rules,
-    roster: parsed_roster,
-    accept_lines,
-    accept_ends_mid_line,
+    rules: parse_file(options.rules, rules.parse),
+    roster: parse_file(options.roster, roster.parse),
+    accept_file: if options.accept is some(file) {
+      parse_file(file, acceptance.parse)
+    } else {
+      none
+    },
     files: read_files(options),
     checked_folder: options.checked_folder(),
   }

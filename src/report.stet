@@ -11,7 +11,7 @@ import ./syntax { Name }
 
 // The report's first line, which a CI job may read.
 pub spec fn headline(inputs: Inputs, unaccepted: Int) -> [u8] {
-  title = if inputs.accept_lines is none { "Unowned" } else { "Unowned and not accepted" }
+  title = if inputs.accept_file is none { "Unowned" } else { "Unowned and not accepted" }
   heading(title, unaccepted, inputs.checked_count())
 }
 
@@ -33,7 +33,7 @@ pub fn findings(inputs: Inputs, found: Audit) -> Text {
   proved require found.areas_hold_the_files()
   claim result.starts_with(headline(inputs, found.count(are_accepted: false)))
 
-  title = if inputs.accept_lines is none { "Unowned" } else { "Unowned and not accepted" }
+  title = if inputs.accept_file is none { "Unowned" } else { "Unowned and not accepted" }
   var sections: List<Text> = [
     gaps(title, inputs, found, are_accepted: false),
     lone_reviewers(inputs, found),
@@ -42,9 +42,9 @@ pub fn findings(inputs: Inputs, found: Audit) -> Text {
     unknown_names(inputs),
   ]
 
-  if inputs.accept_lines is some(lines) {
+  if inputs.accept_file is some(accept_file) {
     sections.push(gaps("Unowned but accepted", inputs, found, are_accepted: true))
-    sections.push(unneeded_lines(lines, found))
+    sections.push(unneeded_lines(accept_file.lines, found))
   }
 
   sections.join("\n")
@@ -67,8 +67,8 @@ pub fn each_file(inputs: Inputs, found: Audit) -> Text {
       }
     }
 
-    if found.credits[file] is some(credit) and inputs.accept_lines is some(lines) {
-      row[2].add(" (accepted by line {lines[credit].line})")
+    if found.credits[file] is some(credit) and inputs.accept_file is some(accept_file) {
+      row[2].add(" (accepted by line {accept_file.lines[credit].line})")
     }
 
     rows.push(row)

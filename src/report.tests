@@ -29,22 +29,23 @@ test "the same with an accept file, whose lines that aren't needed can all be de
   accept: List<ModelRule>,
   layout: Layout,
 ) {
-  lines = rules.parse(layout.rules_text(accept))
-  var inputs = Inputs { ..inputs_of(world, File.all, layout), accept_lines: lines }
+  var accept_file = acceptance.parse(layout.rules_text(accept))
+  var inputs = Inputs { ..inputs_of(world, File.all, layout), accept_file }
   found = Audit(inputs)
   expect without_padding(findings(inputs, found)) == world.expected_report(File.all, accept)
   listing = each_file(inputs, found)
   expect without_padding(listing) == world.expected_each_file(File.all, accept)
 
-  unneeded = acceptance.unneeded(lines.size, found.credits).map(at => lines[at].line)
-  inputs.accept_lines = lines.filter(line => not unneeded.has(line.line))
+  unneeded = acceptance.unneeded(accept.size, found.credits).map(at => accept_file.lines[at].line)
+  accept_file.lines.retain(line => not unneeded.has(line.line))
+  inputs.accept_file = accept_file
   expect each_file(inputs, Audit(inputs)) == listing
 }
 
 test "the same for one folder" (world: World, accept: List<ModelRule>, only: Folder) {
   inputs = Inputs {
     ..inputs_of(world, File.all, Layout {}),
-    accept_lines: rules.parse(Layout {}.rules_text(accept)),
+    accept_file: acceptance.parse(Layout {}.rules_text(accept)),
     checked_folder: tree.parse_folder(only.path),
   }
 

@@ -33,8 +33,6 @@ pub fn check_line_end(line: Str, number: Int) {
   }
 }
 
-pub fn ends_mid_line(text: Str) -> Bool { not text.is_empty() and not text.ends_with("\n") }
-
 // Whether `found` has each of the text's lines that has words, in order, and nothing else.
 spec fn are_lines_of(found: [Line], written: [Str]) -> Bool {
   (every line in found {
