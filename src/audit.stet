@@ -33,6 +33,10 @@ pub spec fn Inputs.is_unowned(self, file: Names) -> Bool {
   }
 }
 
+pub spec fn Inputs.unowned_count(self) -> Int {
+  @files.count(file => @is_checked(file) and @is_unowned(file))
+}
+
 // The file is unowned, and the line covers it and lists every owner that its deciding rule names.
 pub spec fn Inputs.is_accepted_by(self, line: Rule, file: Names) -> Bool {
   @is_unowned(file) and is_match(line, file) and every at, rule in @rules {
@@ -81,11 +85,10 @@ pub spec fn are_credits(credits: [Int?], inputs: Inputs) -> Bool {
   }
 }
 
-// `are_checked`, `winners`, `standings` and `credits` have an item for each file of the tree, and
-// `fates` has one for each rule. Only the areas and the counts leave out the files that aren't
-// checked, since a rule or an accept line that does nothing in one folder may be needed in another.
+// `winners`, `standings` and `credits` have an item for each file of the tree, and `fates` has one
+// for each rule. Only the areas and the counts leave out the files that aren't checked, since a
+// rule or an accept line that does nothing in one folder may be needed in another.
 pub data Audit {
-  are_checked: List<Bool>,
   winners: List<Int?>,
   standings: List<Standing>,
   credits: List<Int?>,  // the accept line that the file is credited to, if it's accepted
@@ -131,7 +134,6 @@ pub fn Audit.new(inputs: Inputs) -> Audit {
   }
 
   // Each file that's checked is counted exactly once, in its home, and no other file is counted.
-  claim result.are_checked == inputs.files.map(file => inputs.is_checked(file))
   claim every file, names in inputs.files {
     inputs.is_checked(names) == any _, listed in result.areas { listed.has(file) }
   }
@@ -143,27 +145,26 @@ pub fn Audit.new(inputs: Inputs) -> Audit {
     }
   }
 
-  // The total is the number of those files that nobody answers for, and the gaps add up to it.
+  // The gaps add up to the number of those files that nobody answers for.
   claim every file, standing in result.standings {
     (standing is :unowned) == inputs.is_unowned(inputs.files[file])
   }
 
-  claim result.unowned_count()
-    == inputs.files.count(file => inputs.is_checked(file) and inputs.is_unowned(file))
-  claim result.gaps_add_up()
+  claim areas.unowned_total(result.areas) == inputs.unowned_count()
 
   // None of the above depends on the accept file. Each unowned file is counted once more, as either
   // accepted or not.
-  claim are_credits(result.credits, inputs), result.areas_hold_the_files()
-  claim result.count(are_accepted: true) + result.count(are_accepted: false)
-    == result.unowned_count()
-  claim if result.count(are_accepted: false) == 0 {
+  claim are_credits(result.credits, inputs), result.areas_hold_the_files(inputs)
+  claim result.count(inputs, are_accepted: true) + result.count(inputs, are_accepted: false)
+    == inputs.unowned_count()
+  claim if result.count(inputs, are_accepted: false) == 0 {
     every file in inputs.files { not inputs.fails_check(file) }
   }
 
   claim if inputs.is_bytewise() {
-    result.count(are_accepted: false) == inputs.files.count(file => inputs.fails_check(file))
-      and result.count(are_accepted: true)
+    result.count(inputs, are_accepted: false)
+        == inputs.files.count(file => inputs.fails_check(file))
+      and result.count(inputs, are_accepted: true)
         == inputs.files.count(file => inputs.is_checked(file) and inputs.is_accepted(file))
   }
 
@@ -179,7 +180,6 @@ pub fn Audit.new(inputs: Inputs) -> Audit {
   standings =
     winners.map(winner => if winner is some(rule) { by_rule[rule] } else { Standing.unowned })
   found = Audit {
-    are_checked: inputs.files.map(file => inputs.is_checked(file)),
     areas: areas.roll_up(inputs.files, standings, inputs.checked_folder),
     fates: fates.find_fates(inputs.rules, inputs.files, index, winners),
     credits: credits_of(inputs, winners, standings),
@@ -212,42 +212,35 @@ pub fn Inputs.owners_named_by(self, winner: Int?) -> [Name] {
   if winner is some(rule) { @rules[rule].owners } else { [] }
 }
 
-pub spec fn Audit.unowned_before(self, end: Int) -> Int {
-  range_list(0, end)
-    .count(file => @are_checked.get(file) == true and @standings.get(file) == :unowned)
-}
-
-pub spec fn Audit.unowned_count(self) -> Int { @unowned_before(@standings.size) }
-
 // Whether the file is checked and unowned, and is accepted or else isn't.
-pub spec fn Audit.is_counted(self, file: Int, are_accepted: Bool) -> Bool {
-  0 <= file < min(@standings.size, @credits.size)
-    and @are_checked.get(file) == true
+pub spec fn Audit.is_counted(self, inputs: Inputs, file: Int, are_accepted: Bool) -> Bool {
+  0 <= file < min(inputs.files.size, min(@standings.size, @credits.size))
+    and inputs.is_checked(inputs.files[file])
     and @standings[file] is :unowned
     and (@credits[file] is not none) == are_accepted
 }
 
-pub spec fn Audit.count_before(self, end: Int, are_accepted: Bool) -> Int {
+pub spec fn Audit.count_before(self, inputs: Inputs, end: Int, are_accepted: Bool) -> Int {
   decreases end
   claim result >= 0
-    and (result == 0) == every file in 0..end { not @is_counted(file, are_accepted) }
+    and (result == 0) == every file in 0..end { not @is_counted(inputs, file, are_accepted) }
 
   if end <= 0 { return 0 }
-  @count_before(end - 1, are_accepted) + Int(@is_counted(end - 1, are_accepted))
+  @count_before(inputs, end - 1, are_accepted) + Int(@is_counted(inputs, end - 1, are_accepted))
 }
 
 // How many of the unowned files that are checked are accepted, or else how many aren't.
-pub fn Audit.count(self, are_accepted: Bool) -> Int {
-  proved require @credits.size == @standings.size == @are_checked.size
+pub fn Audit.count(self, inputs: Inputs, are_accepted: Bool) -> Int {
+  proved require @credits.size == @standings.size == inputs.files.size
   claim never panics
   claim terminates
-  claim result == @count_before(@standings.size, are_accepted)
+  claim result == @count_before(inputs, @standings.size, are_accepted)
 
   var count = 0
   for file, standing in @standings {
-    if @are_checked[file]
-        and standing is :unowned
-        and (@credits[file] is not none) == are_accepted {
+    if standing is :unowned
+        and (@credits[file] is not none) == are_accepted
+        and inputs.is_checked(inputs.files[file]) {
       count += 1
     }
   }
@@ -264,14 +257,10 @@ pub fn Audit.part_of(self, files: [Int], are_accepted: Bool) -> List<Int> {
   files.filter(file => (@credits[file] is not none) == are_accepted)
 }
 
-pub spec fn Audit.gaps_add_up(self) -> Bool {
-  areas.unowned_total(@areas) == @unowned_count() and every _, listed in @areas { listed.size > 0 }
-}
-
-pub spec fn Audit.areas_hold_the_files(self) -> Bool {
-  @credits.size == @standings.size == @are_checked.size
-    and (every file, is_checked in @are_checked {
-      is_checked == any _, listed in @areas { listed.has(file) }
+pub spec fn Audit.areas_hold_the_files(self, inputs: Inputs) -> Bool {
+  @credits.size == @standings.size == inputs.files.size
+    and (every file, names in inputs.files {
+      inputs.is_checked(names) == any _, listed in @areas { listed.has(file) }
     })
     and every area, listed in @areas {
       every file in listed { @standings.get(file) == area.standing }

@@ -4,10 +4,10 @@ import ./syntax { Name }
 
 // One line for each gap that has a file that isn't accepted.
 pub fn text(inputs: Inputs, found: Audit) -> Text {
-  proved require found.areas_hold_the_files()
+  proved require found.areas_hold_the_files(inputs)
 
   // There's something to add just if the check fails.
-  claim result.is_empty() == (found.count(are_accepted: false) == 0)
+  claim result.is_empty() == (found.count(inputs, are_accepted: false) == 0)
 
   // Its first line is never joined to the accept file's last.
   claim if inputs.accept_file is some(file) and file.ends_mid_line {
@@ -17,7 +17,7 @@ pub fn text(inputs: Inputs, found: Audit) -> Text {
   var lines = ""
   for area, files in found.areas {
     invariant lines.is_empty() == every done, listed in found.areas {
-      _rest.has(done) or every file in listed { not found.is_counted(file, false) }
+      _rest.has(done) or every file in listed { not found.is_counted(inputs, file, false) }
     }
 
     if area.standing is not :unowned { continue }

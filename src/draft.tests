@@ -44,7 +44,7 @@ test "adding the draft makes the check pass, whatever the files are called" (
   added = text(inputs, Audit(inputs))
   inputs.accept_file = acceptance.parse("{begun}\n{added}")
   found = Audit(inputs)
-  expect found.count(are_accepted: false) == 0 and text(inputs, found) == ""
+  expect found.count(inputs, are_accepted: false) == 0 and text(inputs, found) == ""
 }
 
 test "a character becomes ? just if the report would replace it or leave it out" {

@@ -79,7 +79,7 @@ fn judge(inputs: Inputs, output: Output) -> (Text, u8) {
     :draft => draft.text(inputs, found)
   }
 
-  (text, if found.count(are_accepted: false) > 0 { exit_unowned } else { 0 })
+  (text, if found.count(inputs, are_accepted: false) > 0 { exit_unowned } else { 0 })
 }
 
 fn run(options: Options) -> u8 {

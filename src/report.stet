@@ -30,8 +30,8 @@ spec fn heading(title: [u8], count: Int, total: Int) -> [u8] {
 }
 
 pub fn findings(inputs: Inputs, found: Audit) -> Text {
-  proved require found.areas_hold_the_files()
-  claim result.starts_with(headline(inputs, found.count(are_accepted: false)))
+  proved require found.areas_hold_the_files(inputs)
+  claim result.starts_with(headline(inputs, found.count(inputs, are_accepted: false)))
 
   title = if inputs.accept_file is none { "Unowned" } else { "Unowned and not accepted" }
   var sections: List<Text> = [
@@ -56,7 +56,7 @@ pub fn each_file(inputs: Inputs, found: Audit) -> Text {
   var people_by_rule = Map<Int, Text>()
   var rows = List<Row>()
   for file, names in inputs.files {
-    if not found.are_checked[file] { continue }
+    if not inputs.is_checked(names) { continue }
 
     path = "/" + names.join("/")
     var row: Row = match found.winners[file] {
@@ -97,13 +97,15 @@ fn section(title: Str, total: Str, take rows: List<Row>, alignments: [Align]) ->
 fn share(count: Int, total: Int) -> Text { "{count.with_commas()} of {total.with_noun("file")}" }
 
 fn gaps(title: Str, inputs: Inputs, found: Audit, are_accepted: Bool) -> Text {
-  proved require found.areas_hold_the_files()
-  claim result.starts_with(heading(title, found.count(are_accepted), inputs.checked_count()))
+  proved require found.areas_hold_the_files(inputs)
+  claim result.starts_with(
+    heading(title, found.count(inputs, are_accepted), inputs.checked_count())
+  )
 
   var rows = List<Row>()
   for area, files in found.areas {
     invariant rows.is_empty() == every done, listed in found.areas {
-      _rest.has(done) or every file in listed { not found.is_counted(file, are_accepted) }
+      _rest.has(done) or every file in listed { not found.is_counted(inputs, file, are_accepted) }
     }
 
     if area.standing is :unowned {
@@ -111,7 +113,7 @@ fn gaps(title: Str, inputs: Inputs, found: Audit, are_accepted: Bool) -> Text {
     }
   }
 
-  count = found.count(are_accepted)
+  count = found.count(inputs, are_accepted)
   prove rows.is_empty() == (count == 0)
   section(title, share(count, inputs.checked_count()), rows, [:left, :right])
 }

@@ -3,19 +3,18 @@ part of audit
 
 proof fn counts_are_true(found: Audit, inputs: Inputs, end: Int) {
   require 0 <= end <= inputs.files.size == found.standings.size, are_credits(found.credits, inputs)
-  require found.are_checked == inputs.files.map(file => inputs.is_checked(file))
   require every file, standing in found.standings {
     (standing is :unowned) == inputs.is_unowned(inputs.files[file])
   }
 
-  claim found.count_before(end, true) + found.count_before(end, false) == found.unowned_before(end)
-  claim found.unowned_before(end)
-    == areas.unowned_before(end, inputs.files, found.standings, inputs.checked_folder)
-  claim found.unowned_before(end)
+  spec unowned = areas.unowned_before(end, inputs.files, found.standings, inputs.checked_folder)
+  claim found.count_before(inputs, end, true) + found.count_before(inputs, end, false) == unowned
+  claim unowned
     == inputs.files[..end].count(file => inputs.is_checked(file) and inputs.is_unowned(file))
   claim if inputs.is_bytewise() {
-    found.count_before(end, false) == inputs.files[..end].count(file => inputs.fails_check(file))
-      and found.count_before(end, true)
+    found.count_before(inputs, end, false)
+        == inputs.files[..end].count(file => inputs.fails_check(file))
+      and found.count_before(inputs, end, true)
         == inputs.files[..end].count(file => inputs.is_checked(file) and inputs.is_accepted(file))
   }
 
