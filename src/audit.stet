@@ -248,8 +248,32 @@ pub fn Audit.count(self, inputs: Inputs, are_accepted: Bool) -> Int {
   count
 }
 
-// Those of a gap's files that are accepted, or else those that aren't.
-pub fn Audit.part_of(self, files: [Int], are_accepted: Bool) -> List<Int> {
+// Those of a gap's files that are accepted, or else those that aren't. `gap_size` counts both
+// kinds.
+pub data GapPart { area: read Area, gap_size: Int, files: List<Int> }
+
+// The part of each gap that's accepted, or else that isn't, for the gaps that have such a part.
+pub fn Audit.gap_parts(self, inputs: Inputs, are_accepted: Bool) -> List<GapPart> {
+  proved require @areas_hold_the_files(inputs)
+  claim result.is_empty() == (@count(inputs, are_accepted) == 0)
+  claim every part in result { not part.files.is_empty() }
+
+  var parts = List<GapPart>()
+  for area, listed in @areas {
+    invariant parts.is_empty() == every done, held in @areas {
+      _rest.has(done) or every file in held { not @is_counted(inputs, file, are_accepted) }
+    }
+
+    if area.standing is not :unowned { continue }
+
+    files = @part_of(listed, are_accepted)
+    if not files.is_empty() { parts.push(GapPart { area, gap_size: listed.size, files }) }
+  }
+
+  parts
+}
+
+fn Audit.part_of(self, files: [Int], are_accepted: Bool) -> List<Int> {
   claim every file: Int {
     result.has(file) == (files.has(file) and (@credits[file] is not none) == are_accepted)
   }

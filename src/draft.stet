@@ -15,27 +15,15 @@ pub fn text(inputs: Inputs, found: Audit) -> Text {
   }
 
   var lines = ""
-  for area, files in found.areas {
-    invariant lines.is_empty() == every done, listed in found.areas {
-      _rest.has(done) or every file in listed { not found.is_counted(inputs, file, false) }
-    }
-
-    if area.standing is not :unowned { continue }
-
-    unaccepted = found.part_of(files, are_accepted: false)
-    if unaccepted.is_empty() { continue }
-
-    lines.add(as_pattern(area.text()))
-    winners = unaccepted.map(file => found.winners[file])
+  for part in found.gap_parts(inputs, are_accepted: false) {
+    lines.add(as_pattern(part.area.text()))
+    winners = part.files.map(file => found.winners[file])
     for owner in named_owners(inputs, winners) { lines.add(" {as_word(owner)}") }
     lines.push('\n')
   }
 
-  if inputs.accept_file?.ends_mid_line == true and not lines.is_empty() {
-    "\n" + lines
-  } else {
-    lines
-  }
+  needs_break = inputs.accept_file is some(file) and file.ends_mid_line and not lines.is_empty()
+  if needs_break { "\n" + lines } else { lines }
 }
 
 spec fn is_named_by(winner: Int?, inputs: Inputs, owner: Name) -> Bool {

@@ -2,8 +2,7 @@
 // characters are replaced, so a file's name can't forge a line or steer the terminal.
 import unicode { Align }
 import ./acceptance
-import ./areas { Area }
-import ./audit { Audit, Inputs }
+import ./audit { Audit, GapPart, Inputs }
 import ./columns { Row }
 import ./roster { Roster }
 import ./rules { Rule }
@@ -102,27 +101,23 @@ fn gaps(title: Str, inputs: Inputs, found: Audit, are_accepted: Bool) -> Text {
     heading(title, found.count(inputs, are_accepted), inputs.checked_count())
   )
 
-  var rows = List<Row>()
-  for area, files in found.areas {
-    invariant rows.is_empty() == every done, listed in found.areas {
-      _rest.has(done) or every file in listed { not found.is_counted(inputs, file, are_accepted) }
-    }
-
-    if area.standing is :unowned {
-      rows.append(gap_rows(inputs, found, area, found.part_of(files, are_accepted), files.size))
-    }
-  }
-
+  rows = found.gap_parts(inputs, are_accepted).flat_map(part => gap_rows(inputs, found, part))
   count = found.count(inputs, are_accepted)
   prove rows.is_empty() == (count == 0)
   section(title, share(count, inputs.checked_count()), rows, [:left, :right])
 }
 
-// `files` are some of the gap's `size` files, and have one row for each rule that's behind them.
-fn gap_rows(inputs: Inputs, found: Audit, area: Area, files: [Int], size: Int) -> List<Row> {
-  claim result.is_empty() == files.is_empty()
+// One row for each rule that's behind the part's files.
+fn gap_rows(inputs: Inputs, found: Audit, part: GapPart) -> List<Row> {
+  claim result.is_empty() == part.files.is_empty()
 
-  count = if files.size == size { size.with_noun("file") } else { share(files.size, size) }
+  GapPart { area, gap_size, files } = part
+  count = if files.size == gap_size {
+    gap_size.with_noun("file")
+  } else {
+    share(files.size, gap_size)
+  }
+
   winners = Set.of(files.map(file => found.winners[file])).keys().sorted_by(rule => rule else -1)
   var rows = List<Row>()
   for at, winner in winners {
