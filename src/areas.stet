@@ -194,7 +194,8 @@ fn home(
   Area { path: names, is_folder: false, standing }
 }
 
-// The path as an ownership file would spell it, such as /docs/ or /docs/a.md.
+// The path as the report shows it, in which a folder ends with a slash, as /docs/ does. It isn't a
+// pattern, since nothing is escaped.
 pub fn Area.text(self) -> Text {
-  "/" + @path.join("/") + if @is_folder and not @path.is_empty() { "/" } else { "" }
+  tree.path_text(@path) + if @is_folder and not @path.is_empty() { "/" } else { "" }
 }

@@ -7,6 +7,7 @@ import ./columns { Row }
 import ./roster { Roster }
 import ./rules { Rule }
 import ./syntax { Name }
+import ./tree
 
 // The report's first line, which a CI job may read.
 pub spec fn headline(inputs: Inputs, unaccepted: Int) -> [u8] {
@@ -57,7 +58,7 @@ pub fn each_file(inputs: Inputs, found: Audit) -> Text {
   for file, names in inputs.files {
     if not inputs.is_checked(names) { continue }
 
-    path = "/" + names.join("/")
+    path = tree.path_text(names)
     var row: Row = match found.winners[file] {
       none => [path, "no rule", "nobody"]
       some(rule) => {

@@ -13,6 +13,9 @@ pub fn split_path(path: Str) -> Names {
   path.split('/').map(name => copy name)
 }
 
+// The path with a slash for the top of the tree, such as /src/main.c.
+pub fn path_text(names: [Text]) -> Text { "/" + names.join("/") }
+
 // Reads a folder's path from the top of the tree, in which a `.` or an extra slash means nothing.
 pub fn parse_folder(path: Str) -> Names {
   claim result == path.parts('/').filter(name => name != "" and name != ".")
