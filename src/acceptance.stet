@@ -3,7 +3,7 @@
 import ./name_index { NameIndex }
 import ./outline_index { OutlineIndex }
 import ./ownership { is_match }
-import ./pattern { Step }
+import ./pattern { Step, question_mark_meets_non_ascii }
 import ./rules { Rule }
 import ./syntax { Name }
 import ./tree { Names }
@@ -36,7 +36,8 @@ pub spec fn is_credit(
 ) -> Bool {
   (if credit is some(at) { first <= at < lines.size and accepts(lines[at], file, named) })
     and every later in first..lines.size {
-      if lines[later].pattern.is_bytewise_on(file) and accepts(lines[later], file, named) {
+      if accepts(lines[later], file, named)
+          and not question_mark_meets_non_ascii(lines[later].pattern.steps, file) {
         credit is some(at) and later <= at
       }
     }
@@ -63,6 +64,15 @@ pub fn find_credits(lines: [Rule], files: [Names], named: [[Name]?]) -> List<Int
 
     // Names that can't be printed may all be drafted as the same line, such as /docs/????.txt.
     if not tried.add((line.pattern.steps, line.owners)) { continue }
+
+    // The outline index misses no match, apart from the case that's only tested.
+    prove every names in files {
+      if is_match(line, names) and not question_mark_meets_non_ascii(line.pattern.steps, names) {
+        pattern.begins_as(pattern.slashed(names), pattern.outline_of(line.pattern.steps))
+      }
+    } by {
+      pattern.names_begin_as_steps(line.pattern.steps, names)
+    }
 
     spec before = credits
     listed = Set.of(line.owners)

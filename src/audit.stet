@@ -4,6 +4,7 @@ import ./areas { Area, Standing, is_home }
 import ./fates { Fate, is_fate }
 import ./name_index { NameIndex }
 import ./ownership { are_winners, is_last_match, is_match }
+import ./pattern
 import ./roster { Roster }
 import ./rules { Rule }
 import ./syntax { Name }
@@ -62,10 +63,13 @@ pub spec fn Inputs.fails_check(self, file: Names) -> Bool {
   @is_checked(file) and @is_unaccepted(file)
 }
 
-// Either no accept line has a `?`, or every path is ASCII. That's always so without an accept file.
-pub spec fn Inputs.is_bytewise(self) -> Bool {
-  every line in @accept_lines() {
-    every file in @files { line.pattern.is_bytewise_on(file) }
+// An accept line has a `?` and a path isn't ASCII, so it's only tested that no accepted file is
+// missed.
+pub spec fn Inputs.question_mark_meets_non_ascii(self) -> Bool {
+  any line in @accept_lines() {
+    any file in @files {
+      pattern.question_mark_meets_non_ascii(line.pattern.steps, file)
+    }
   }
 }
 
@@ -78,7 +82,8 @@ pub spec fn are_credits(credits: [Int?], inputs: Inputs) -> Bool {
         and inputs.is_accepted_by(inputs.accept_lines()[at], names)
     })
       and every later, line in inputs.accept_lines() {
-        if line.pattern.is_bytewise_on(names) and inputs.is_accepted_by(line, names) {
+        if inputs.is_accepted_by(line, names)
+            and not pattern.question_mark_meets_non_ascii(line.pattern.steps, names) {
           credit is some(at) and later <= at
         }
       }
@@ -161,7 +166,7 @@ pub fn Audit.new(inputs: Inputs) -> Audit {
     every file in inputs.files { not inputs.fails_check(file) }
   }
 
-  claim if inputs.is_bytewise() {
+  claim if not inputs.question_mark_meets_non_ascii() {
     result.count(inputs, are_accepted: false)
         == inputs.files.count(file => inputs.fails_check(file))
       and result.count(inputs, are_accepted: true)
@@ -294,7 +299,7 @@ pub spec fn Audit.areas_hold_the_files(self, inputs: Inputs) -> Bool {
 // Whoever deletes the lines that the report calls not needed, or only some of them, changes no
 // file's acceptance.
 pub proof fn unneeded_lines_can_be_deleted(inputs: Inputs, credits: [Int?], kept: AcceptFile) {
-  require are_credits(credits, inputs), inputs.is_bytewise()
+  require are_credits(credits, inputs), not inputs.question_mark_meets_non_ascii()
   require every line in kept.lines { inputs.accept_lines().has(line) }
   require every at, line in inputs.accept_lines() { kept.lines.has(line) or not credits.has(at) }
   claim every file in inputs.files {

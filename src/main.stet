@@ -59,14 +59,18 @@ spec fn has_gap(inputs: Inputs) -> Bool {
 
 // A check never passes with a gap. That it fails only with one is proved as far as patterns are.
 spec fn is_exit_code(code: u8, inputs: Inputs) -> Bool {
-  if has_gap(inputs) { code == 1 } else { code == 0 or code == 1 and not inputs.is_bytewise() }
+  if has_gap(inputs) {
+    code == 1
+  } else {
+    code == 0 or code == 1 and inputs.question_mark_meets_non_ascii()
+  }
 }
 
 // What to print, and the exit code.
 fn judge(inputs: Inputs, output: Output) -> (Text, u8) {
   proved require tree.are_distinct_files(inputs.files)
   claim is_exit_code(result.1, inputs)
-  claim if output is :findings and inputs.is_bytewise() {
+  claim if output is :findings and not inputs.question_mark_meets_non_ascii() {
     result.0.starts_with(
       report.headline(inputs, inputs.files.count(file => inputs.fails_check(file)))
     )

@@ -13,12 +13,16 @@ type Edges = Map<(Int, u8?), Int>
 // `files_at` has the files whose paths begin with an outline, for the node at which each one ends.
 pub type OutlineIndex { ends: List<Int>, files_at: Map<Int, List<Int>> }
 
+spec fn is_outlined_by(file: Names, line: Rule) -> Bool {
+  begins_as(slashed(file), outline_of(line.pattern.steps))
+}
+
 pub spec fn OutlineIndex.describes(self, lines: [Rule], files: [Names]) -> Bool {
   @ends.size == lines.size and every at, line in lines {
     @files_at.get(@ends[at]) is some(listed)
       and (every file in listed { 0 <= file < files.size })
       and every file in 0..files.size {
-        if line.pattern.surely_covers(files[file]) { listed.has(file) }
+        if is_outlined_by(files[file], line) { listed.has(file) }
       }
   }
 }
@@ -53,17 +57,16 @@ pub fn OutlineIndex.new(lines: [Rule], files: [Names]) -> OutlineIndex {
 
     invariant every at, line in lines {
       files_at.get(ends[at]) is some(listed) and every done in 0..file {
-        if line.pattern.surely_covers(files[done]) { listed.has(done) }
+        if is_outlined_by(files[done], line) { listed.has(done) }
       }
     }
 
     reached = walk(edges, pattern.with_slashes(names))
     prove every at, line in lines {
-      if line.pattern.surely_covers(names) {
+      if is_outlined_by(names, line) {
         reached.has((ends[at], outline_of(line.pattern.steps).size))
       }
     } by {
-      pattern.covered_path_begins_as_outline(line.pattern, names)
       walk_follows_outline(edges, slashed(names), reached, outline_of(line.pattern.steps))
     }
 

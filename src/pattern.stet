@@ -62,7 +62,7 @@ pub fn parse(text: Str) -> Pattern {
 
   prove steps == start + middle + last_steps(reach_of(text))
   prove every file: Names {
-    if is_bytewise(text, file) { spells(steps, file) == text_covers(text, file) }
+    if not text.has('?') or is_ascii_path(file) { spells(steps, file) == text_covers(text, file) }
   } by {
     steps_spell_the_text(steps, middle, text, file)
   }

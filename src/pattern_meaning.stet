@@ -44,15 +44,21 @@ spec fn text_covers(text: [u8], file: [Text]) -> Bool {
   fits(if is_anchored(text) { written } else { ["**".bytes] + written }, reach_of(text), file)
 }
 
-// glob promises nothing about a `?` in a name that isn't ASCII, so that case is only tested.
-spec fn is_bytewise(text: [u8], file: [Text]) -> Bool {
-  not text.has('?') or every name in file { name.bytes.is_ascii() }
+spec fn is_ascii_path(file: [Text]) -> Bool {
+  every name in file { name.bytes.is_ascii() }
 }
 
+// The one case that the proofs about patterns leave to the tests, since glob promises nothing about
+// a `?` against a name that isn't ASCII.
+pub spec fn question_mark_meets_non_ascii(steps: [Step], file: [Text]) -> Bool {
+  not is_ascii_path(file) and any step in steps { step is :wildcard(text, _) and text.has('?') }
+}
+
+// The steps cover just the files that the text does. That case is left out here too, by the text.
 pub spec fn Pattern.means(self, text: [u8]) -> Bool {
   opaque
   every file: Names {
-    if is_bytewise(text, file) { spells(@steps, file) == text_covers(text, file) }
+    if not text.has('?') or is_ascii_path(file) { spells(@steps, file) == text_covers(text, file) }
   }
 }
 

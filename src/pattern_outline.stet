@@ -47,15 +47,3 @@ pub fn Pattern.outline(self) -> List<u8?> {
 
   outline
 }
-
-// As in `is_bytewise`, a `?` in a name that isn't ASCII is left to the tests.
-pub spec fn Pattern.is_bytewise_on(self, file: [Text]) -> Bool { are_bytewise(@steps, file) }
-
-spec fn are_bytewise(steps: [Step], file: [Text]) -> Bool {
-  (every step in steps { not (step is :wildcard(text, _) and text.has('?')) })
-    or every name in file { name.bytes.is_ascii() }
-}
-
-pub spec fn Pattern.surely_covers(self, file: [Text]) -> Bool {
-  @is_bytewise_on(file) and spells(@steps, file)
-}

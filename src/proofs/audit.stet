@@ -11,7 +11,7 @@ proof fn counts_are_true(found: Audit, inputs: Inputs, end: Int) {
   claim found.count_before(inputs, end, true) + found.count_before(inputs, end, false) == unowned
   claim unowned
     == inputs.files[..end].count(file => inputs.is_checked(file) and inputs.is_unowned(file))
-  claim if inputs.is_bytewise() {
+  claim if not inputs.question_mark_meets_non_ascii() {
     found.count_before(inputs, end, false)
         == inputs.files[..end].count(file => inputs.fails_check(file))
       and found.count_before(inputs, end, true)
@@ -22,7 +22,7 @@ proof fn counts_are_true(found: Audit, inputs: Inputs, end: Int) {
 
   if end > 0 {
     counts_are_true(found, inputs, end - 1)
-    prove if inputs.is_bytewise() {
+    prove if not inputs.question_mark_meets_non_ascii() {
       (found.credits[end - 1] is not none) == inputs.is_accepted(inputs.files[end - 1])
     }
   }

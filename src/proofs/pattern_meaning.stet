@@ -100,8 +100,7 @@ proof fn last_steps_spell_the_reach(reach: Reach, names: [Text]) {
 proof fn steps_spell_the_names(steps: [Step], written: [List<u8>], reach: Reach, names: [Text]) {
   require steps.size >= written.size, steps[written.size..] == last_steps(reach)
   require every at in 0..written.size { is_step_for(steps[at], written[at]) }
-  require (every each in written { not each.has('?') })
-    or every name in names { name.bytes.is_ascii() }
+  require (every each in written { not each.has('?') }) or is_ascii_path(names)
   claim spells(steps, names) == fits(written, reach, names)
   decreases written.size + names.size
 
@@ -130,7 +129,7 @@ proof fn steps_spell_the_text(steps: [Step], middle: [Step], text: Str, file: [T
     == (if is_anchored(text) { [] } else { [Step.any_names] }) + middle + last_steps(reach_of(text))
   require middle.size == written_names(text).size
   require every at in 0..middle.size { is_step_for(middle[at], written_names(text)[at]) }
-  require is_bytewise(text, file)
+  require not text.has('?') or is_ascii_path(file)
   claim spells(steps, file) == text_covers(text, file)
 
   if not text.has('?') { parts_have_only_its_bytes(text, '?') }

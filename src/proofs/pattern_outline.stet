@@ -52,8 +52,8 @@ proof fn name_begins_as_wildcard(text: [u8], name: [u8], path: [u8], rest: [u8?]
   }
 }
 
-proof fn names_begin_as_steps(steps: [Step], names: [Text]) {
-  require spells(steps, names), are_bytewise(steps, names)
+pub proof fn names_begin_as_steps(steps: [Step], names: [Text]) {
+  require spells(steps, names), not question_mark_meets_non_ascii(steps, names)
   claim begins_as(slashed(names), outline_of(steps))
   decreases steps.size
 
@@ -63,10 +63,4 @@ proof fn names_begin_as_steps(steps: [Step], names: [Text]) {
       name_begins_as_wildcard(text, names[0], slashed(names[1..]), outline_of(steps[1..]))
     }
   }
-}
-
-pub proof fn covered_path_begins_as_outline(wanted: Pattern, names: [Text]) {
-  claim if wanted.surely_covers(names) { begins_as(slashed(names), outline_of(wanted.steps)) }
-
-  if wanted.surely_covers(names) { names_begin_as_steps(wanted.steps, names) }
 }
