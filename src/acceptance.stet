@@ -1,6 +1,6 @@
 // The accept file, and which of its lines each file is credited to. A line is written like a rule,
 // and lines and files are known by their indexes.
-import ./name_index { NameIndex }
+import ./file_index { FileIndex }
 import ./outline_index { OutlineIndex }
 import ./ownership { is_match }
 import ./pattern { Step, question_mark_meets_non_ascii }
@@ -49,7 +49,7 @@ pub fn find_credits(lines: [Rule], files: [Names], named: [[Name]?]) -> List<Int
   claim result.size == files.size
   claim every file, credit in result { is_credit(credit, lines, files[file], named[file], 0) }
 
-  by_name = NameIndex(lines, files)
+  by_name = FileIndex(lines, files)
   by_outline = OutlineIndex(lines, files)
   var credits: List<Int?> = List.filled(files.size, none)
   var tried = Set<(List<Step>, List<Name>)>()

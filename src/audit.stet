@@ -2,7 +2,7 @@
 import ./acceptance { AcceptFile }
 import ./areas { Area, Standing, is_home }
 import ./fates { Fate, is_fate }
-import ./name_index { NameIndex }
+import ./file_index { FileIndex }
 import ./ownership { are_winners, is_last_match, is_match }
 import ./pattern
 import ./roster { Roster }
@@ -179,7 +179,7 @@ pub fn Audit.new(inputs: Inputs) -> Audit {
     is_fate(fate, rule, inputs.rules, inputs.files, result.winners)
   }
 
-  index = NameIndex(inputs.rules, inputs.files)
+  index = FileIndex(inputs.rules, inputs.files)
   winners = ownership.find_winners(inputs.rules, inputs.files, index)
   by_rule = inputs.rules.map(rule => standing_of(inputs.roster, rule.owners))
   standings =

@@ -1,5 +1,5 @@
 // What becomes of each rule, once the winner of every file is known.
-import ./name_index { NameIndex }
+import ./file_index { FileIndex }
 import ./ownership { are_winners, is_last_match, is_match }
 import ./rules { Rule }
 import ./tree { Names }
@@ -20,7 +20,7 @@ pub spec fn is_fate(fate: Fate, rule: Int, rules: [Rule], files: [Names], winner
   }
 }
 
-pub fn find_fates(rules: [Rule], files: [Names], index: NameIndex, winners: [Int?]) -> List<Fate> {
+pub fn find_fates(rules: [Rule], files: [Names], index: FileIndex, winners: [Int?]) -> List<Fate> {
   proved require index.describes(files), are_winners(winners, rules, files)
   claim result.size == rules.size
   claim every rule, fate in result { is_fate(fate, rule, rules, files, winners) }
@@ -48,7 +48,7 @@ pub fn find_fates(rules: [Rule], files: [Names], index: NameIndex, winners: [Int
 fn winners_among_matches(
   rule: Rule,
   files: [Names],
-  index: NameIndex,
+  index: FileIndex,
   winners: [Int?],
 ) -> Set<Int> {
   proved require index.describes(files), winners.size == files.size

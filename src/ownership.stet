@@ -1,5 +1,5 @@
 // Which rule decides each file. Rules and files are known by their indexes.
-import ./name_index { NameIndex }
+import ./file_index { FileIndex }
 import ./pattern { spells }
 import ./rules { Rule }
 import ./tree { Names }
@@ -24,7 +24,7 @@ pub spec fn are_winners(winners: [Int?], rules: [Rule], files: [Names]) -> Bool 
 }
 
 // Goes from the last rule to the first, so that a file that's decided needs no more matching.
-pub fn find_winners(rules: [Rule], files: [Names], index: NameIndex) -> List<Int?> {
+pub fn find_winners(rules: [Rule], files: [Names], index: FileIndex) -> List<Int?> {
   proved require index.describes(files)
   claim are_winners(result, rules, files)
 

@@ -3,7 +3,7 @@ const files: List<Names> =
 
 fn winners_of(text: Str) -> List<Int?> {
   parsed = rules.parse(text)
-  find_winners(parsed, files, NameIndex(parsed, files))
+  find_winners(parsed, files, FileIndex(parsed, files))
 }
 
 test "the last match wins, however specific an earlier one is" {

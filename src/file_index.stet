@@ -5,9 +5,9 @@ import ./rules { Rule }
 import ./tree { Names }
 
 // `files_with` has the files whose paths contain a key, for the key of each step of each rule.
-pub type NameIndex { all_files: List<Int>, files_with: Map<List<u8>, List<Int>> }
+pub type FileIndex { all_files: List<Int>, files_with: Map<List<u8>, List<Int>> }
 
-pub spec fn NameIndex.describes(self, files: [Names]) -> Bool {
+pub spec fn FileIndex.describes(self, files: [Names]) -> Bool {
   tree.is_ascending(files)
     and @all_files == range_list(0, files.size)
     and lists_first_files(@files_with, files, files.size)
@@ -25,7 +25,7 @@ spec fn lists_first_files(
   }
 }
 
-pub fn NameIndex.new(rules: [Rule], files: [Names]) -> NameIndex {
+pub fn FileIndex.new(rules: [Rule], files: [Names]) -> FileIndex {
   proved require tree.is_ascending(files)
   claim result.describes(files)
 
@@ -52,7 +52,7 @@ pub fn NameIndex.new(rules: [Rule], files: [Names]) -> NameIndex {
     }
   }
 
-  NameIndex { all_files: List.filled_by(files.size, file => file), files_with }
+  FileIndex { all_files: List.filled_by(files.size, file => file), files_with }
 }
 
 // Lists the file under each key that the name has. Without `longest`, a name of many dots would
@@ -87,7 +87,7 @@ pub spec fn has_every_match(listed: [Int], wanted: Pattern, files: [Names]) -> B
 
 // The files that begin with the pattern's fixed names, or those that have its rarest key if they're
 // fewer.
-pub fn NameIndex.candidates(self, wanted: Pattern, files: [Names]) -> [Int] {
+pub fn FileIndex.candidates(self, wanted: Pattern, files: [Names]) -> [Int] {
   proved require @describes(files)
   claim has_every_match(result, wanted, files)
 
@@ -122,6 +122,6 @@ pub fn NameIndex.candidates(self, wanted: Pattern, files: [Names]) -> [Int] {
 test "a pattern is tried only on the files that have its rarest key" {
   files = ["src/a/x", "src/b/x", "src/b/y.c", "z"].map(path => tree.split_path(path))
   parsed = rules.parse("/src/a/\n/src/gone/\n*.c\n/src/*.c\n*c")
-  index = NameIndex(parsed, files)
+  index = FileIndex(parsed, files)
   expect parsed.map(rule => index.candidates(rule.pattern, files).size) == [1, 0, 1, 1, 4]
 }

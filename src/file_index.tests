@@ -16,7 +16,7 @@ test "a rule for a kind of file is tried on just the files that it covers" (
   files = Set.of(paths.map(path => path.map(name => spelled(name)))).keys().sorted()
   start = each("", "**/")
   parsed = rules.parse(kinds.map(kind => "{start}*.{spelled(kind)}\n").join(""))
-  index = NameIndex(parsed, files)
+  index = FileIndex(parsed, files)
   for at, kind in kinds {
     wildcard = "*.{spelled(kind)}".char_list()
     tried = Set.of(index.candidates(parsed[at].pattern, files))
@@ -45,7 +45,7 @@ test "a rule with no wildcard is tried on just the files that have its path" (
   wanted: Names = words.map(word => copy word.name)
   start = each("", "/")
   parsed = rules.parse("{start}{words.map(word => word.written).join("/")}{each("", "/")}")
-  tried = NameIndex(parsed, files).candidates(parsed[0].pattern, files).map(file => files[file])
+  tried = FileIndex(parsed, files).candidates(parsed[0].pattern, files).map(file => files[file])
   is_anchored = start == "/" or wanted.size > 1
   expect tried == files.filter(file => {
     if is_anchored { file.starts_with(wanted) } else { file.has(wanted[0]) }
