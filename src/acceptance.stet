@@ -1,7 +1,6 @@
 // The accept file, and which of its lines each file is credited to. A line is written like a rule,
 // and lines and files are known by their indexes.
-import ./file_index { FileIndex }
-import ./outline_index { OutlineIndex }
+import ./file_index { AcceptIndex }
 import ./ownership { is_match }
 import ./pattern { Step, question_mark_meets_non_ascii }
 import ./rules { Rule }
@@ -49,8 +48,7 @@ pub fn find_credits(lines: [Rule], files: [Names], named: [[Name]?]) -> List<Int
   claim result.size == files.size
   claim every file, credit in result { is_credit(credit, lines, files[file], named[file], 0) }
 
-  by_name = FileIndex(lines, files)
-  by_outline = OutlineIndex(lines, files)
+  index = AcceptIndex(lines, files)
   var credits: List<Int?> = List.filled(files.size, none)
   var tried = Set<(List<Step>, List<Name>)>()
   for at, line in reverse lines {
@@ -65,18 +63,9 @@ pub fn find_credits(lines: [Rule], files: [Names], named: [[Name]?]) -> List<Int
     // Names that can't be printed may all be drafted as the same line, such as /docs/????.txt.
     if not tried.add((line.pattern.steps, line.owners)) { continue }
 
-    // The outline index misses no match, apart from the case that's only tested.
-    prove every names in files {
-      if is_match(line, names) and not question_mark_meets_non_ascii(line.pattern.steps, names) {
-        pattern.begins_as(pattern.slashed(names), pattern.outline_of(line.pattern.steps))
-      }
-    } by {
-      pattern.names_begin_as_steps(line.pattern.steps, names)
-    }
-
     spec before = credits
     listed = Set.of(line.owners)
-    candidates = shorter(by_name.candidates(line.pattern, files), by_outline.candidates(at))
+    candidates = index.candidates(at, lines, files)
     for done, file in candidates {
       invariant credits.size == files.size and every other in 0..files.size {
         is_new = before[other] is none
@@ -95,10 +84,6 @@ pub fn find_credits(lines: [Rule], files: [Names], named: [[Name]?]) -> List<Int
   }
 
   credits
-}
-
-fn shorter(one: [Int], other: [Int]) -> [Int] {
-  if one.size < other.size { one } else { other }
 }
 
 // The lines that are credited with no file.

@@ -1,6 +1,20 @@
-// Narrows down the files that a pattern has to be tried on. A large tree has thousands of rules,
-// and nearly all of them name a folder that few of its files are in, or a kind of file.
-import ./pattern { Pattern, has_key, spells }
+// Chooses the files that a pattern is tried on, since there may be a million files and thousands of
+// patterns. There are three ways to narrow them down, and a pattern gets whichever leaves fewest.
+//
+// 1. By its fixed start: the files in /a/b for `/a/b/*.c`. Files are sorted, so a binary search
+//    finds them, however common the names a and b are.
+// 2. By its rarest key, which is a name or an ending such as .js: the files that have it anywhere
+//    in their paths. This is for `build/` and `*.js`, which have no fixed start.
+// 3. By its outline, which goes on past the fixed start into a name that has a wildcard: the files
+//    whose paths begin as `/docs/a?b` does. A draft may have 100,000 lines with a `?`, which the
+//    other ways can't tell apart. Only accept lines get this way, since it isn't proved for a `?`
+//    against a name that isn't ASCII, and the proof of which rule wins a file has no such
+//    exception.
+//
+// A FileIndex has the first two, and an AcceptIndex adds the third. A pattern that none of them
+// helps, such as `*_test.go`, is tried on every file.
+import ./outline_index { OutlineIndex }
+import ./pattern { Pattern, has_key, question_mark_meets_non_ascii, spells }
 import ./rules { Rule }
 import ./tree { Names }
 
@@ -117,6 +131,44 @@ pub fn FileIndex.candidates(self, wanted: Pattern, files: [Names]) -> [Int] {
   }
 
   fewest
+}
+
+pub type AcceptIndex { as_rules: FileIndex, by_outline: OutlineIndex }
+
+pub spec fn AcceptIndex.describes(self, lines: [Rule], files: [Names]) -> Bool {
+  @as_rules.describes(files) and @by_outline.describes(lines, files)
+}
+
+pub fn AcceptIndex.new(lines: [Rule], files: [Names]) -> AcceptIndex {
+  proved require tree.is_ascending(files)
+  claim result.describes(lines, files)
+
+  AcceptIndex { as_rules: FileIndex(lines, files), by_outline: OutlineIndex(lines, files) }
+}
+
+// The files to try the line with this index on.
+pub fn AcceptIndex.candidates(self, at: Int, lines: [Rule], files: [Names]) -> [Int] {
+  proved require @describes(lines, files), 0 <= at < lines.size
+  spec steps = lines[at].pattern.steps
+  claim every file in result { 0 <= file < files.size }
+  claim every file, names in files {
+    if spells(steps, names) and not question_mark_meets_non_ascii(steps, names) { result.has(file) }
+  }
+
+  prove every names in files {
+    if spells(steps, names) and not question_mark_meets_non_ascii(steps, names) {
+      outline_index.is_outlined_by(names, lines[at])
+    }
+  } by {
+    pattern.names_begin_as_steps(steps, names)
+  }
+
+  as_rule = @as_rules.candidates(lines[at].pattern, files)
+  if @by_outline.candidates(at) is some(outlined) and outlined.size < as_rule.size {
+    outlined
+  } else {
+    as_rule
+  }
 }
 
 test "a pattern is tried only on the files that have its rarest key" {

@@ -1,6 +1,5 @@
-// Narrows down the files that an accept line has to be tried on, by the path that it spells from
-// the top of the tree. A draft may have 100,000 lines, whose names are all common, or have a `?`
-// and so have no key in a NameIndex.
+// Finds the files whose paths begin as a line's outline does. file_index.stet says when that's
+// used.
 import ./pattern { begins_as, outline_of, slashed }
 import ./rules { Rule }
 import ./tree { Names }
@@ -10,38 +9,48 @@ part proofs/outline_index
 // A trie of outlines. Its nodes are numbers, and its root is 0.
 type Edges = Map<(Int, u8?), Int>
 
-// `files_at` has the files whose paths begin with an outline, for the node at which each one ends.
-pub type OutlineIndex { ends: List<Int>, files_at: Map<Int, List<Int>> }
+// `ends` has the node at which each line's outline ends, or none if the outline adds nothing to the
+// line's fixed start. `files_at` has, for each of those nodes, the files that begin with its
+// outline.
+pub type OutlineIndex { ends: List<Int?>, files_at: Map<Int, List<Int>> }
 
-spec fn is_outlined_by(file: Names, line: Rule) -> Bool {
+pub spec fn is_outlined_by(file: Names, line: Rule) -> Bool {
   begins_as(slashed(file), outline_of(line.pattern.steps))
 }
 
 pub spec fn OutlineIndex.describes(self, lines: [Rule], files: [Names]) -> Bool {
   @ends.size == lines.size and every at, line in lines {
-    @files_at.get(@ends[at]) is some(listed)
-      and (every file in listed { 0 <= file < files.size })
-      and every file in 0..files.size {
-        if is_outlined_by(files[file], line) { listed.has(file) }
-      }
+    if @ends[at] is some(end) {
+      @files_at.get(end) is some(listed)
+        and (every file in listed { 0 <= file < files.size })
+        and every file in 0..files.size {
+          if is_outlined_by(files[file], line) { listed.has(file) }
+        }
+    }
   }
 }
 
 pub fn OutlineIndex.new(lines: [Rule], files: [Names]) -> OutlineIndex {
   claim result.describes(lines, files)
 
-  var edges = Edges(), ends = List<Int>(), files_at = Map<Int, List<Int>>()
+  var edges = Edges(), ends = List<Int?>(), files_at = Map<Int, List<Int>>()
   for at, line in lines {
     invariant ends.size == at and every _, listed in files_at { listed.is_empty() }
     invariant every done in 0..at {
-      node_of(edges, outline_of(lines[done].pattern.steps)) == ends[done]
-        and files_at.has(ends[done])
+      if ends[done] is some(end) {
+        node_of(edges, outline_of(lines[done].pattern.steps)) == end and files_at.has(end)
+      }
+    }
+
+    if not line.pattern.outline_passes_fixed_start() {
+      ends.push(none)
+      continue
     }
 
     spec before = edges
     end = add_outline(edit edges, line.pattern.outline())
     prove every done in 0..at {
-      node_of(edges, outline_of(lines[done].pattern.steps)) == ends[done]
+      ends[done] is none or node_of(edges, outline_of(lines[done].pattern.steps)) == ends[done]
     } by {
       nodes_stay(before, edges, outline_of(lines[done].pattern.steps))
     }
@@ -50,21 +59,25 @@ pub fn OutlineIndex.new(lines: [Rule], files: [Names]) -> OutlineIndex {
     files_at[end] = []
   }
 
+  if files_at.is_empty() { return OutlineIndex { ends, files_at } }
+
   for file, names in files {
     invariant every _, listed in files_at {
       every each in listed { 0 <= each < file }
     }
 
     invariant every at, line in lines {
-      files_at.get(ends[at]) is some(listed) and every done in 0..file {
-        if is_outlined_by(files[done], line) { listed.has(done) }
+      if ends[at] is some(end) {
+        files_at.get(end) is some(listed) and every done in 0..file {
+          if is_outlined_by(files[done], line) { listed.has(done) }
+        }
       }
     }
 
     reached = walk(edges, pattern.with_slashes(names))
     prove every at, line in lines {
-      if is_outlined_by(names, line) {
-        reached.has((ends[at], outline_of(line.pattern.steps).size))
+      if ends[at] is some(end) and is_outlined_by(names, line) {
+        reached.has((end, outline_of(line.pattern.steps).size))
       }
     } by {
       walk_follows_outline(edges, slashed(names), reached, outline_of(line.pattern.steps))
@@ -137,5 +150,5 @@ fn walk(edges: Edges, path: [u8]) -> List<(Int, Int)> {
   reached
 }
 
-// The files whose paths begin as the line with this index does.
-pub fn OutlineIndex.candidates(self, line: Int) -> [Int] { @files_at[@ends[line]] }
+// The files whose paths begin as the line with this index does, or none if it wasn't indexed.
+pub fn OutlineIndex.candidates(self, line: Int) -> [Int]? { @files_at[try @ends[line]] }

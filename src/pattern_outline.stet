@@ -47,3 +47,10 @@ pub fn Pattern.outline(self) -> List<u8?> {
 
   outline
 }
+
+// Whether the outline has more than the fixed start, as that of `/a/b?` has and that of `/a/*b`
+// hasn't.
+pub fn Pattern.outline_passes_fixed_start(self) -> Bool {
+  @steps.first_where(step => step is not :exact(_)) is some(:wildcard(text, _))
+    and not text.starts_with("*")
+}
