@@ -1,6 +1,7 @@
 // Who is active, who has left, and who is in each team.
 import graph
 import unicode
+import ./byte_order_mark
 import ./syntax { Line, Name }
 
 part roster_meaning, proofs/roster
@@ -14,8 +15,7 @@ table Entry.description(self) -> Str {
   :team(_)  => "a team"
 }
 
-// A roster may begin with a second byte-order mark, since one can hide nothing there.
-fn lines_of(text: Str) -> List<Line> { syntax.lines(text.trim_prefix("\u{feff}")) }
+fn lines_of(text: Str) -> List<Line> { syntax.lines(byte_order_mark.allow_second(text)) }
 
 pub fn parse(text: Str) -> Roster {
   claim if succeeds {

@@ -1,5 +1,7 @@
-// The ownership file: one rule on each line, with a pattern and then its owners.
+// Reads the ownership file, and the accept file, which is written in the same way: one rule on each
+// line, with a pattern and then its owners.
 import system
+import ./byte_order_mark
 import ./pattern { Pattern }
 import ./syntax { Line, Mistake, Name }
 
@@ -54,7 +56,7 @@ pub fn parse(text: Str) -> List<Rule> {
 
   // A byte-order mark never changes what a line means.
   claim if succeeds {
-    every line in text.lines() { not syntax.is_marked(line) }
+    every line in text.lines() { not byte_order_mark.begins(line) }
   }
 
   // Every line that has words is one rule, so none is skipped, moved or given other owners.
@@ -66,14 +68,14 @@ pub fn parse(text: Str) -> List<Rule> {
 
   claim succeeds
     == (syntax.lines(text) returns lines and every line in lines {
-      not syntax.is_marked(line.text)
+      not byte_order_mark.begins(line.text)
         and not is_heading(line)
         and pattern_of(line) succeeds
         and line.has_only_names_from(1)
     })
 
   syntax.lines(text).map(line => {
-    syntax.check_line_start(line.text, line.number)
+    byte_order_mark.check_line(line.text, line.number)
     if is_heading(line) {
       fail line.mistake(
         "GitLab's sections aren't supported (if this is a path, put a backslash before it)"

@@ -1,4 +1,5 @@
-// What the ownership file and the roster have in common: lines of words, comments and names.
+// What the ownership file, the accept file and the roster have in common: lines of words, comments
+// and names. A list of files shares just their line endings, and how a mistake is reported.
 import unicode
 
 // A line that has at least one word. `number` counts from 1, and `text` includes any comment.
@@ -8,21 +9,6 @@ pub data Mistake { line: Int, message: Text }
 
 // A person or a team, in the form in which names are compared.
 pub type Name = Text
-
-pub spec fn is_marked(text: [u8]) -> Bool { text is [0xef, 0xbb, 0xbf, ..] }
-
-// `Str.lines` passes over the byte-order mark that some editors begin a file with. Joining two
-// files can leave another, which would pass for part of a name.
-pub fn check_line_start(line: [u8], number: Int) {
-  claim fails == is_marked(line)
-
-  if line.starts_with("\u{feff}") {
-    fail Mistake {
-      line: number,
-      message: "there's a byte-order mark (U+FEFF) where a pattern or a path should begin",
-    }
-  }
-}
 
 pub fn check_line_end(line: Str, number: Int) {
   if line.has('\r') {

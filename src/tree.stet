@@ -1,5 +1,6 @@
 // The files of a source tree. A folder matters only as a place that holds files.
 import system
+import ./byte_order_mark
 import ./syntax { Mistake }
 
 part proofs/tree
@@ -99,8 +100,8 @@ pub fn range_of(files: [Names], start: Names) -> (Int, Int) {
 spec fn is_damaged(bytes: [u8]) -> Bool {
   bytes.has(0)
     and (bytes.last() != 0
-      or bytes is [0xff, 0xfe, ..] | [0xfe, 0xff, ..]
-      or syntax.is_marked(bytes))
+      or byte_order_mark.begins(bytes)
+      or byte_order_mark.begins_in_utf16(bytes))
 }
 
 // Reads paths that end in NUL bytes, as `git ls-files -z` prints them, or else one on each line.
@@ -121,11 +122,7 @@ pub fn parse_list(bytes: [u8]) -> List<Names> {
   text = system.decode_file_name(bytes)
   if not bytes.has(0) { return parse_entries(text.lines(), is_by_lines: true) }
 
-  if bytes is [0xff, 0xfe, ..] | [0xfe, 0xff, ..] {
-    fail Mistake { line: 1, message: "the list is in UTF-16 (save it as UTF-8)" }
-  }
-
-  syntax.check_line_start(bytes, 1)
+  byte_order_mark.check_list_with_nuls(bytes)
   entries = text.split('\0').list()
   if bytes.last() != 0 {
     fail Mistake {
@@ -138,7 +135,7 @@ pub fn parse_list(bytes: [u8]) -> List<Names> {
 }
 
 spec fn is_refused(entry: Str, is_by_lines: Bool) -> Bool {
-  is_by_lines and (entry.starts_with("\"") or entry.has('\r') or syntax.is_marked(entry))
+  is_by_lines and (entry.starts_with("\"") or entry.has('\r') or byte_order_mark.begins(entry))
     or entry.starts_with("/")
     or entry.parts('/').has("..")
 }
@@ -166,7 +163,7 @@ fn parse_entries(entries: [Str], is_by_lines: Bool) -> List<Names> {
     }
 
     line = index + 1
-    if is_by_lines { syntax.check_line_start(entry, line) }
+    if is_by_lines { byte_order_mark.check_line(entry, line) }
     if is_by_lines { syntax.check_line_end(entry, line) }
     if is_by_lines and entry.starts_with("\"") {
       fail Mistake { line, message: "the path is quoted (use git ls-files -z)" }
