@@ -17,18 +17,23 @@ pub fn split_path(path: Str) -> Names {
 // The path with a slash for the top of the tree, such as /src/main.c.
 pub fn path_text(names: [Text]) -> Text { "/" + names.join("/") }
 
-// Reads a folder's path from the top of the tree, in which a `.` or an extra slash means nothing.
+// A `.` or an extra slash in a path means nothing, and leads to the folder that it's in.
+fn is_filler(name: Str) -> Bool { name == "" or name == "." }
+
+fn without_fillers(parts: [Text]) -> Names { parts.filter(name => not is_filler(name)) }
+
+// Reads a folder's path from the top of the tree.
 pub fn parse_folder(path: Str) -> Names {
   claim result == path.parts('/').filter(name => name != "" and name != ".")
 
-  split_path(path).filter(name => name != "" and name != ".")
+  without_fillers(split_path(path))
 }
 
 // Git's own data isn't source. It's a folder in a clone, and a file in a submodule or a worktree.
-pub fn is_git_data(path: Str) -> Bool {
-  claim result == path.parts('/').has(".git")
+pub fn is_git_data(path: [Text]) -> Bool {
+  claim result == path.has(".git")
 
-  path.split('/').has(".git")
+  path.has(".git")
 }
 
 pub spec fn is_inside(file: Names, folder: [Text]) -> Bool {
@@ -163,11 +168,7 @@ fn parse_entries(entries: [Str], is_by_lines: Bool) -> List<Names> {
     }
 
     line = index + 1
-    if is_by_lines { byte_order_mark.check_line(entry, line) }
-    if is_by_lines { syntax.check_line_end(entry, line) }
-    if is_by_lines and entry.starts_with("\"") {
-      fail Mistake { line, message: "the path is quoted (use git ls-files -z)" }
-    }
+    if is_by_lines { check_listed_line(entry, line) }
 
     names = names_in(entry)
     if entry.starts_with("/") or names.has("..") {
@@ -180,8 +181,17 @@ fn parse_entries(entries: [Str], is_by_lines: Bool) -> List<Names> {
   // Folders and git's data are dropped last, since they show that the entries above them are
   // folders.
   var files = files_among(paths)
-  files.retain(names => names.last() != "" and not names.has(".git"))
+  files.retain(names => names.last() != "" and not is_git_data(names))
   files
+}
+
+// Between NULs a path is just as it's written. On a line, these show that it may not be.
+fn check_listed_line(entry: Str, line: Int) {
+  byte_order_mark.check_line(entry, line)
+  syntax.check_line_end(entry, line)
+  if entry.starts_with("\"") {
+    fail Mistake { line, message: "the path is quoted (use git ls-files -z)" }
+  }
 }
 
 // An entry that's spelled as a folder ends in an empty name, which no file has.
@@ -192,8 +202,8 @@ fn names_in(entry: Str) -> Names {
   claim result.has("..") == written.has("..")
 
   parts = split_path(entry)
-  var names = parts.filter(name => name != "" and name != ".")
+  var names = without_fillers(parts)
   prove names == kept
-  if parts.last() == "" or parts.last() == "." { names.push("") }
+  if parts.last() is some(last) and is_filler(last) { names.push("") }
   names
 }

@@ -30,8 +30,8 @@ test "a list that's cut short or is in UTF-16 isn't read as other files" {
   expect parse_list(concat([[0xfe, 0xff], "\0t\0o\0p\0\n"])) fails Mistake { line: 1, .. }
 }
 
-expect is_git_data("vendor/lib/.git")
-expect not is_git_data(".github/CODEOWNERS")
+expect is_git_data(["vendor", "lib", ".git"])
+expect not is_git_data([".github", "CODEOWNERS"])
 
 // A dash and a dot sort before a slash, so as text these names come between "a" and "a/b".
 table Word | text: Str {

@@ -79,7 +79,7 @@ fn add_entries(edit entries: Map<Text, Entry>, folder: io.Folder, folder_name: S
 
   for listed in listing {
     own_name = listed.text()
-    if tree.is_git_data(own_name) or entries.has(own_name) { continue }
+    if tree.is_git_data([own_name]) or entries.has(own_name) { continue }
 
     // Some disks don't list kinds, and there a name that has gone may have been a folder.
     is_folder = listed.kind is :folder
@@ -112,7 +112,7 @@ fn files_in(entries: [Entry]) -> List<Names> {
   }
 
   tree.files_among(entries.filter_map(entry => {
-    is_kept = not entry.is_folder() and not tree.is_git_data(entry.name)
-    if is_kept { tree.split_path(entry.name) } else { none }
+    names = tree.split_path(entry.name)
+    if entry.is_folder() or tree.is_git_data(names) { none } else { names }
   }))
 }
