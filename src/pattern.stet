@@ -16,10 +16,10 @@ pub type Step =
 
 pub type Pattern { pub readonly steps: List<Step> }
 
-pub table Problem | message: Str {
-  negated         | "a pattern can't begin with ! (to leave files unowned, name no owners)"
-  empty_name      | "a pattern can't have two slashes in a row"
-  dangling_slash  | "a backslash has nothing to escape (write / between folders)"
+pub table Problem    | message: Str {
+  negated            | "a pattern can't begin with ! (to leave files unowned, name no owners)"
+  empty_name         | "a pattern can't have two slashes in a row"
+  dangling_backslash | "a backslash has nothing to escape (write / between folders)"
 }
 
 pub fn parse(text: Str) -> Pattern {
@@ -47,19 +47,7 @@ pub fn parse(text: Str) -> Pattern {
   }
 
   spec middle = steps[start.size..]
-
-  // As in git, the `**` of `docs/**/` stands for one folder or more.
-  if text.ends_with("/") and names.last() == "**" { steps.push(:wildcard("*", "")) }
-
-  if text.ends_with("/") or names.last() == "**" {
-    // This covers what's inside a folder, and not a file of the same name.
-    steps.push(:wildcard("*", ""))
-    steps.push(:any_names)
-  } else if names.last() != "*" {
-    // This covers a file or all that's in a folder. But `docs/*` stops short of subfolders.
-    steps.push(:any_names)
-  }
-
+  steps.append(closing_steps(names.last(), text.ends_with("/")))
   prove steps == start + middle + last_steps(reach_of(text))
   prove every file: Names {
     if not text.has('?') or is_ascii_path(file) { spells(steps, file) == text_covers(text, file) }
@@ -70,13 +58,28 @@ pub fn parse(text: Str) -> Pattern {
   Pattern { steps }
 }
 
+// What has to be at the path that a pattern spells, which depends on how the pattern ends.
+fn closing_steps(last_name: Str?, ends_with_slash: Bool) -> List<Step> {
+  any_name = Step.wildcard("*", "")
+  match (last_name, ends_with_slash) {
+    // As in git, the `**` of `docs/**/` stands for one folder or more.
+    (some("**"), true) => [any_name, any_name, :any_names]
+    // `docs/**` and `docs/` cover what's inside a folder, and not a file of the same name.
+    (some("**"), false) | (_, true) => [any_name, :any_names]
+    // `docs/*` stops short of subfolders.
+    (some("*"), false) => []
+    // `docs` covers a file, or all that's in a folder.
+    else => [:any_names]
+  }
+}
+
 const special = ascii_set(`*?\`)
 
 fn parse_step(name: Str) -> Step {
   claim if succeeds { is_step_for(result, name) }
   claim if fails { name.has('\\') }
 
-  if name.replace(`\\`, "").ends_with(`\`) { fail Problem.dangling_slash }
+  if name.replace(`\\`, "").ends_with(`\`) { fail Problem.dangling_backslash }
   if name == "**" { return :any_names }
   if unescape(name) is some(bytes) {
     return :exact(bytes.into_text() else panic("only backslashes were taken out"))

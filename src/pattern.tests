@@ -63,7 +63,7 @@ test "other characters stand for themselves" {
 test "a pattern that can't mean what its author intended is refused" {
   expect parse("!docs") fails Problem.negated
   expect parse("a//b") fails Problem.empty_name
-  expect parse(each(`docs\`, `a\/b`, `a\\\`)) fails Problem.dangling_slash
+  expect parse(each(`docs\`, `a\/b`, `a\\\`)) fails Problem.dangling_backslash
 }
 
 test "many double stars don't take exponential time" {
@@ -122,7 +122,7 @@ test "a name is refused just if it ends in an odd number of backslashes" {
   count = each(0..6)
   text = each("a", `\a`, `\\a`, `\\\a`) + `\`.repeat(count) + each("", "/", "/b")
   if count % 2 == 1 {
-    expect parse(text) fails Problem.dangling_slash
+    expect parse(text) fails Problem.dangling_backslash
   } else {
     expect parse(text) succeeds
   }
