@@ -17,16 +17,21 @@ pub fn split_path(path: Str) -> Names {
 // The path with a slash for the top of the tree, such as /src/main.c.
 pub fn path_text(names: [Text]) -> Text { "/" + names.join("/") }
 
-// A `.` or an extra slash in a path means nothing, and leads to the folder that it's in.
+// A `.` in a path means nothing, and nor does the empty name that an extra slash leaves.
 fn is_filler(name: Str) -> Bool { name == "" or name == "." }
 
-fn without_fillers(parts: [Text]) -> Names { parts.filter(name => not is_filler(name)) }
+fn without_fillers(take parts: List<Text>) -> Names {
+  parts.retain(name => not is_filler(name))
+  parts
+}
 
 // Reads a folder's path from the top of the tree.
 pub fn parse_folder(path: Str) -> Names {
   claim result == path.parts('/').filter(name => name != "" and name != ".")
 
-  without_fillers(split_path(path))
+  parts = split_path(path)
+  proof fillers_are_as_written(parts, path.parts('/'))
+  without_fillers(parts)
 }
 
 // Git's own data isn't source. It's a folder in a clone, and a file in a submodule or a worktree.
@@ -202,8 +207,10 @@ fn names_in(entry: Str) -> Names {
   claim result.has("..") == written.has("..")
 
   parts = split_path(entry)
+  proof fillers_are_as_written(parts, written)
+  is_folder = parts.last() is some(last) and is_filler(last)
   var names = without_fillers(parts)
   prove names == kept
-  if parts.last() is some(last) and is_filler(last) { names.push("") }
+  if is_folder { names.push("") }
   names
 }

@@ -1,4 +1,5 @@
-// Why `files_among` only has to compare each sorted path with the one before it.
+// Why `files_among` only has to compare each sorted path with the one before it, and what
+// `without_fillers` keeps.
 part of tree
 
 spec fn are_files_among(files: [Names], paths: [Names]) -> Bool {
@@ -36,3 +37,15 @@ proof fn order_is_ignored(files: [Names], sorted: [Names], paths: [Names]) {
 }
 
 proof fn paths_can_be_sorted(paths: [Names]) { claim is_strict_weak_order(paths, (a, b) => a < b) }
+
+// The code's names are texts and a claim's are bytes, and the same ones are dropped from both.
+proof fn fillers_are_as_written(parts: [Text], written: [List<u8>]) {
+  require parts == written
+  claim parts.filter(name => not is_filler(name))
+    == written.filter(name => name != "" and name != ".")
+  decreases parts.size
+
+  if parts.size > 0 {
+    fillers_are_as_written(parts[..parts.size - 1], written[..written.size - 1])
+  }
+}
