@@ -32,11 +32,9 @@ The command line:
   folder of `--only`.
 
 The tree:
-- Hidden files count, and anything named .git doesn't. A link counts as one file and isn't followed.
-  An empty folder is never a gap.
+- A link counts as one file and isn't followed. An empty folder is never a gap.
 - A folder whose path is too long for the system stops a walk. A list has no such limit.
-- A list is split at NUL bytes if it has any, and otherwise into lines. One that's cut short goes
-  unnoticed if it's in lines or is cut at a NUL.
+- A list is split at NUL bytes if it has any, and otherwise into lines.
 - A listed path is a folder, and isn't counted, if an entry spells it with `/` or `/.` at the end, or
   if any entry is inside it, even a folder or git's data.
 - On a disk whose listings don't tell files from folders, a file that goes as it's listed stops a
@@ -55,7 +53,7 @@ Lines, patterns and names:
   and are printed in lower case.
 - A name has one `@`, with something after it, and none of `,;:#\`. All of its characters have to be
   visible, so a space of any kind, even of zero width, is refused.
-- A name that the roster doesn't list counts as nobody. Teams may contain each other.
+- Teams may contain each other.
 
 The report:
 - Gaps are in order of path. With `--accept`, one that has files of both kinds is in both sections,
