@@ -1,5 +1,5 @@
-// Finds the files whose paths begin as a line's outline does. file_index.stet says when that's
-// used.
+// Finds the files whose paths begin as an accept line's outline does. The top of file_index.stet
+// says when that's needed.
 import ./pattern { begins_as, outline_of, slashed }
 import ./rules { Rule }
 import ./tree { Names }

@@ -54,7 +54,7 @@ pub spec fn question_mark_meets_non_ascii(steps: [Step], file: [Text]) -> Bool {
   not is_ascii_path(file) and any step in steps { step is :wildcard(text, _) and text.has('?') }
 }
 
-// The steps cover just the files that the text does. That case is left out here too, by the text.
+// The steps cover just the files that the text does, unless it has a `?` and the path isn't ASCII.
 pub spec fn Pattern.means(self, text: [u8]) -> Bool {
   opaque
   every file: Names {

@@ -190,7 +190,8 @@ fn parse_entries(entries: [Str], is_by_lines: Bool) -> List<Names> {
   files
 }
 
-// Between NULs a path is just as it's written. On a line, these show that it may not be.
+// Between NULs, a name may hold anything. On a line, a mark, a CR or a quote shows that the entry
+// may not be the file's real path.
 fn check_listed_line(entry: Str, line: Int) {
   byte_order_mark.check_line(entry, line)
   syntax.check_line_end(entry, line)
