@@ -41,6 +41,8 @@ pub fn parse(text: Str) -> Pattern {
   spec start = steps
   for at, name in names {
     invariant steps.size == start.size + at and steps[..start.size] == start
+
+    // Each name that has been read has its own step, in the same place.
     invariant every done in 0..at { is_step_for(steps[start.size + done], names[done]) }
 
     steps.push(parse_step(name))

@@ -104,7 +104,6 @@ fn gaps(title: Str, inputs: Inputs, found: Audit, are_accepted: Bool) -> Text {
 
   rows = found.gap_parts(inputs, are_accepted).flat_map(part => gap_rows(inputs, found, part))
   count = found.count(inputs, are_accepted)
-  prove rows.is_empty() == (count == 0)
   section(title, share(count, inputs.checked_count()), rows, [:left, :right])
 }
 

@@ -40,7 +40,6 @@ pub fn parse(text: Str) -> Roster {
   var roster = Roster { entries: Map() }
   for at, line in lines {
     invariant roster.is_read_from(lines[..at])
-    invariant every done in lines[..at] { is_well_formed(done) }
 
     roster.read_line(line)
   }

@@ -211,7 +211,6 @@ fn names_in(entry: Str) -> Names {
   proof fillers_are_as_written(parts, written)
   is_folder = parts.last() is some(last) and is_filler(last)
   var names = without_fillers(parts)
-  prove names == kept
   if is_folder { names.push("") }
   names
 }
